@@ -1,0 +1,51 @@
+test "a list is folded to lower case, sorted and rid of repeats" {
+  lexicon = Lexicon.parse("\u{feff}dog\r\nCat  cot\n\n\tCAT")
+  expect lexicon.words == ["cat", "cot", "dog"]
+  expect lexicon.skipped == 0
+  expect lexicon.find("cot") == 1 and lexicon.find("co") is none
+}
+
+test "entries with anything but a to z are counted and skipped" {
+  lexicon = Lexicon.parse(concat(["duck duck's café r2d2 ", [0xff, 'a']]))
+  expect lexicon.words == ["duck"]
+  expect lexicon.skipped == 4
+}
+
+test "any bytes make a list of plain words" (contents: List<u8>) {
+  for word in Lexicon.parse(contents).words {
+    expect not word.is_empty() and word.bytes.all(letter => letter is 'a'..='z')
+  }
+}
+
+test "links are the listed words that are one slip away" {
+  lexicon = Lexicon.parse("act at cat coat cot dog")
+  found = lexicon.links(2).map(link => "{lexicon.words[link.to]} {link.slip.name}")
+  expect found == ["at drop_consonant", "coat add_vowel", "cot change_vowel"]
+  expect lexicon.links(5).is_empty()
+}
+
+fn links_by_comparing(lexicon: Lexicon, from: WordId) -> List<Link> {
+  var links = List<Link>()
+  for to, word in lexicon.words {
+    if slips.between(lexicon.words[from], word) is some(slip) { links.push(Link { to, slip }) }
+  }
+
+  links
+}
+
+test "the index misses no link among all the words of a, b and z up to five letters" {
+  var words: List<Text> = [""]
+  for at in 0..121 {
+    for letter in ["a", "b", "z"] { words.push("{words[at]}{letter}") }
+  }
+
+  lexicon = Lexicon.parse(words.join(" "))
+  expect lexicon.words.size == 363
+  for id in 0..lexicon.words.size { expect lexicon.links(id) == links_by_comparing(lexicon, id) }
+}
+
+test "very long words are linked too" {
+  long = "quack".repeat(10_000)
+  lexicon = Lexicon.parse("{long}{long} {long}e{long}")
+  expect lexicon.links(1) == [Link { to: 0, slip: :add_vowel }]
+}
