@@ -39,6 +39,10 @@ pub fn Lexicon.parse(contents: [u8]) -> Lexicon {
   Lexicon { words, skipped, index }
 }
 
+const built_in_words: [u8] = embed "words.txt"
+
+pub fn Lexicon.built_in() -> Lexicon { Lexicon.parse(built_in_words) }
+
 const hash_base: u64 = 0x9e37_79b9_7f4a_7c15
 
 // A polynomial hash, in which the letter at position i is multiplied by hash_base to the power i.

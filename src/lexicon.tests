@@ -49,3 +49,16 @@ test "very long words are linked too" {
   lexicon = Lexicon.parse("{long}{long} {long}e{long}")
   expect lexicon.links(1) == [Link { to: 0, slip: :add_vowel }]
 }
+
+test "the built-in list has words of two to four letters, and nearly all are linked" {
+  lexicon = Lexicon.built_in()
+  expect lexicon.skipped == 0 and lexicon.words.size == 2_451
+  expect lexicon.words.all(word => 2 <= word.size <= 4)
+
+  var lonely = 0
+  for id in 0..lexicon.words.size {
+    if lexicon.links(id).is_empty() { lonely += 1 }
+  }
+
+  expect lonely < lexicon.words.size / 20
+}

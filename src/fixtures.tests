@@ -1,0 +1,21 @@
+import ./ducks { Room }
+import ./ladder { Rules }
+import ./lexicon { Lexicon }
+
+// Rules with a room for 12 ducks, and effects that tests can work out by hand.
+pub fn small_rules(words: Str) -> Rules {
+  room = Room {
+    capacity: 12,
+    effects: [
+      :double,     // change_vowel
+      :add(1),     // change_consonant
+      :remove(1),  // change_across
+      :add(2),     // add_vowel
+      :add(4),     // add_consonant
+      :remove(5),  // drop_vowel
+      :remove(3),  // drop_consonant
+    ],
+  }
+
+  Rules { lexicon: Lexicon.parse(words), room }
+}

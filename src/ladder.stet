@@ -1,0 +1,67 @@
+// The referee. The player's ladder, par's and each hint's are all built here, a rung at a time.
+import ./ducks { Flock, Room }
+import ./lexicon { Lexicon }
+import ./slips { Slip }
+
+pub data Rung { word: Text, flock: Flock }
+pub data Rules { lexicon: Lexicon, room: Room }
+
+pub type Refusal = unlisted | same_word | too_far | too_few(Slip) | too_many(Slip)
+
+// A listed word, with a flock that fits the room.
+pub spec fn is_sound(rules: Rules, rung: Rung) -> Bool {
+  rules.lexicon.words.has(rung.word) and 0 <= rung.flock <= rules.room.capacity
+}
+
+// The words are one edit apart, and the flock has changed by that slip's effect.
+pub spec fn follows(rules: Rules, from: Rung, to: Rung) -> Bool {
+  slips.is_one_edit(from.word, to.word)
+    and slips.between(from.word, to.word) is some(slip)
+    and to.flock == rules.room.effect(slip).applied_to(from.flock)
+}
+
+pub spec fn is_ladder(rules: Rules, rungs: [Rung]) -> Bool {
+  rungs.size > 0
+    and (every i in 0..rungs.size { is_sound(rules, rungs[i]) })
+    and (every i in 1..rungs.size { follows(rules, rungs[i - 1], rungs[i]) })
+}
+
+pub spec fn is_allowed(rules: Rules, from: Rung, word: Str) -> Bool {
+  rules.lexicon.words.has(word)
+    and slips.between(from.word, word) is some(slip)
+    and 0 <= rules.room.effect(slip).applied_to(from.flock) <= rules.room.capacity
+}
+
+// Returns the rung that saying this word leads to.
+pub fn Rules.step(self, from: Rung, word: Str) -> Rung {
+  claim succeeds == is_allowed(self, from, word)
+  claim if succeeds {
+    result.word == word and is_sound(self, result) and follows(self, from, result)
+  }
+
+  if @lexicon.find(word) is none { fail Refusal.unlisted }
+  if word == from.word { fail Refusal.same_word }
+  slip = slips.between(from.word, word) else fail Refusal.too_far
+  flock = @room.flock_after(slip, from.flock) else {
+    if @room.effect(slip) is :remove(_) { fail Refusal.too_few(slip) }
+    fail Refusal.too_many(slip)
+  }
+
+  Rung { word, flock }
+}
+
+// Returns the ladder that saying these words builds, with `start` as its first rung.
+pub fn Rules.climb(self, start: Rung, words: [Text]) -> List<Rung> {
+  proved require is_sound(self, start)
+  claim if succeeds { is_ladder(self, result) and result[0] == start }
+  claim if succeeds { result.size == words.size + 1 }
+
+  var rungs: List<Rung> = [start]
+  for at, word in words {
+    invariant rungs.size == at + 1 and rungs[0] == start and is_ladder(self, rungs)
+
+    rungs.push(@step(rungs[at], word))
+  }
+
+  rungs
+}
