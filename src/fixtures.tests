@@ -19,3 +19,16 @@ pub fn small_rules(words: Str) -> Rules {
 
   Rules { lexicon: Lexicon.parse(words), room }
 }
+
+// Words with every kind of slip between them, and two that are cut off from the rest.
+const pool = "at bat boat bot cat coat cot colt cut oat emu emus"
+
+// Returns "cat" and the words of the pool that the bits don't leave out.
+pub fn words_from_pool(left_out: u16) -> Text {
+  var words = "cat"
+  for at, word in pool.words().list() {
+    if (left_out >> at) & 1 == 0 { words.add(" {word}") }
+  }
+
+  words
+}

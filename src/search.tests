@@ -1,0 +1,36 @@
+import random
+import ./fixtures { small_rules, words_from_pool }
+import ./lexicon { Lexicon }
+import ./model
+
+fn route(words: Str, from: Rung, to: Rung) -> Text? {
+  rungs = try shortest_ladder(small_rules(words), from, to)
+  rungs.map(rung => "{rung.word} {rung.flock}").join(", ")
+}
+
+test "the flock decides which way to go" {
+  cat = Rung { word: "cat", flock: 5 }
+  expect route("cat coat cot", cat, Rung { word: "cot", flock: 10 }) == "cat 5, cot 10"
+  expect route("cat coat cot", cat, Rung { word: "cot", flock: 2 }) == "cat 5, coat 7, cot 2"
+  expect route("cat coat cot", cat, cat) == "cat 5"
+}
+
+test "there's no ladder to a word that's cut off, or to a flock that can't be had" {
+  cat = Rung { word: "cat", flock: 5 }
+  expect route("cat cot dog", cat, Rung { word: "dog", flock: 5 }) is none
+  expect route("cat cot dog", cat, Rung { word: "cot", flock: 9 }) is none
+}
+
+test "a ladder is found whenever the model has one, and is as short" (seed: Int, left_out: u16) {
+  var rng = random.new(seed)
+  room = ducks.deal_room(edit rng)
+  rules = Rules { lexicon: Lexicon.parse(words_from_pool(left_out)), room }
+  start = Rung { word: "cat", flock: rng.below(room.capacity + 1) }
+  distances = model.distances(rules, start.word, start.flock)
+
+  word = rules.lexicon.words[rng.below(rules.lexicon.words.size)]
+  for flock in 0..=room.capacity {
+    found = shortest_ladder(rules, start, Rung { word, flock })
+    expect found.map(rungs => rungs.size - 1) == distances.get((word, flock))
+  }
+}
