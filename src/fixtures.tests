@@ -1,6 +1,8 @@
 import ./ducks { Room }
-import ./ladder { Rules }
+import ./game { Game }
+import ./ladder { Rules, Rung }
 import ./lexicon { Lexicon }
+import ./puzzle { Puzzle }
 
 // Rules with a room for 12 ducks, and effects that tests can work out by hand.
 pub fn small_rules(words: Str) -> Rules {
@@ -18,6 +20,12 @@ pub fn small_rules(words: Str) -> Rules {
   }
 
   Rules { lexicon: Lexicon.parse(words), room }
+}
+
+// From "cat" with 5 ducks to "cot" with 2, by way of "coat".
+pub fn small_game() -> Game {
+  rules = small_rules("at bat cat coat cot dog hat hint")
+  Game.new(Puzzle.new(rules, Rung { word: "cat", flock: 5 }, ["coat", "cot"]))
 }
 
 // Words with every kind of slip between them, and two that are cut off from the rest.

@@ -1,0 +1,89 @@
+// A player's climb through one puzzle.
+import ./ladder { Rung }
+import ./puzzle { Puzzle }
+import ./search
+
+pub type Game {
+  pub readonly puzzle: Puzzle,
+  pub readonly rungs: List<Rung>,  // including the start
+}
+  claim ladder.is_ladder(@puzzle.rules, @rungs) and @rungs[0] == @puzzle.start()
+  // Whatever the effects are, nobody owes ducks and no duck is left outside.
+  claim every rung in @rungs { 0 <= rung.flock <= @puzzle.rules.room.capacity }
+
+pub fn Game.new(take puzzle: Puzzle) -> Game { Game { rungs: [puzzle.start()], puzzle } }
+
+pub fn Game.top(self) -> Rung { @rungs[@rungs.size - 1] }
+
+// The number of rungs above the start, which is what par counts.
+pub fn Game.height(self) -> Int { @rungs.size - 1 }
+
+pub fn Game.is_won(self) -> Bool {
+  spec top = @rungs[@rungs.size - 1]
+  spec target = @puzzle.solution[@puzzle.solution.size - 1]
+  claim result == (top.word == target.word and top.flock == target.flock)
+
+  @top() == @puzzle.target()
+}
+
+// Adds a rung, or fails with the referee's Refusal.
+pub fn Game.say(edit self, word: Str) {
+  claim succeeds == ladder.is_allowed(@puzzle.rules, (old self).top(), word)
+  claim if succeeds { @rungs == old @rungs + [@top()] and @top().word == word }
+  claim if fails { identical(self, old self) }
+  claim identical(@puzzle, old @puzzle)
+
+  @rungs.push(@puzzle.rules.step(@top(), word))
+}
+
+// Takes back the top rung, or returns false at the start.
+pub fn Game.undo(edit self) -> Bool {
+  claim result == ((old @rungs).size > 1)
+  claim @rungs == (old @rungs)[..max((old @rungs).size - 1, 1)]
+
+  if @height() == 0 { return false }
+  @rungs.truncate(@height())
+  true
+}
+
+pub fn Game.restart(edit self) {
+  claim @rungs == [@puzzle.start()]
+
+  @rungs.truncate(1)
+}
+
+// The way to win: take back `undo` rungs, and then follow `route`, which begins where that leaves
+// the player.
+pub data Hint { undo: Size, route: List<Rung> }
+
+fn Game.route_from(self, height: Size) -> List<Rung>? {
+  proved require height < @rungs.size
+
+  search.shortest_ladder(@puzzle.rules, @rungs[height], @puzzle.target())
+}
+
+// Takes back as few rungs as it can, and then takes the shortest way.
+pub fn Game.hint(self) -> Hint {
+  claim result.undo < @rungs.size and ladder.is_ladder(@puzzle.rules, result.route)
+  claim result.route[0] == @rungs[@rungs.size - 1 - result.undo]
+  claim result.route[result.route.size - 1] == @puzzle.target()
+
+  if @route_from(@height()) is some(route) { return Hint { undo: 0, route } }
+
+  // Every rung above a dead end is one too, so bisect for the highest that isn't.
+  var live: Size = 0, dead = @height(), route = @puzzle.solution
+  while dead - live > 1 {
+    invariant live <= dead < @rungs.size and ladder.is_ladder(@puzzle.rules, route)
+    invariant route[0] == @rungs[live] and route[route.size - 1] == @puzzle.target()
+
+    middle = (live + dead) / 2
+    if @route_from(middle) is some(found) {
+      live = middle
+      route = found
+    } else {
+      dead = middle
+    }
+  }
+
+  Hint { undo: @height() - live, route }
+}

@@ -1,0 +1,86 @@
+import ./fixtures { small_game, words_from_pool }
+import ./lexicon { Lexicon }
+import ./model
+
+test "it takes the word and the flock together to win" {
+  var game = small_game()
+  game.say("at")
+  expect game.top().flock == game.puzzle.target().flock and not game.is_won()
+
+  game.restart()
+  game.say("cot")
+  expect game.top().word == game.puzzle.target().word and not game.is_won()
+
+  expect game.undo() and not game.undo()
+  game.say("coat")
+  game.say("cot")
+  expect game.is_won() and game.height() == game.puzzle.par()
+}
+
+test "a hint backs out of a dead end" {
+  rules = fixtures.small_rules("bat cat hat")
+  var game = Game.new(Puzzle.new(rules, Rung { word: "cat", flock: 1 }, ["bat"]))
+  for word in ["hat", "cat", "hat"] { game.say(word) }
+  expect game.hint() == Hint { undo: 3, route: game.puzzle.solution }
+}
+
+type Action = say(pick: u8) | say_neighbor(pick: u8) | undo
+
+// Plays the actions, and checks each word's outcome against the model.
+fn played(seed: Int, left_out: u16, actions: [Action]) -> Game {
+  var game = Game.new(puzzle.deal(Lexicon.parse("cot {words_from_pool(left_out)}"), seed, 4))
+  rules = game.puzzle.rules
+  words = rules.lexicon.words
+  for action in actions {
+    before = game.top()
+    choices = match action {
+      :say(_) => words + ["unlisted"]
+      :say_neighbor(_) => rules.lexicon.links(words.find(before.word) else panic("listed"))
+        .map(link => words[link.to])
+      :undo => {
+        _ = game.undo()
+        continue
+      }
+    }
+
+    :say(pick) | :say_neighbor(pick) = action else continue
+    word = choices[Int(pick) % choices.size]
+    if model.flock_after(rules, before.word, before.flock, word) is some(flock) {
+      game.say(word)
+      expect game.top() == Rung { word, flock }
+    } else {
+      expect game.say(word) fails _
+      expect game.top() == before
+    }
+  }
+
+  game
+}
+
+fn model_distance(game: Game, from: Rung) -> Int? {
+  target = game.puzzle.target()
+  model.distances(game.puzzle.rules, from.word, from.flock).get((target.word, target.flock))
+}
+
+test "after any play, a hint undoes the least and wins the soonest" (
+  seed: Int,
+  left_out: u16,
+  actions: List<Action>,
+) {
+  var game = played(seed, left_out, actions)
+  hint = game.hint()
+  for _ in 0..hint.undo {
+    expect model_distance(game, game.top()) is none
+    expect game.undo()
+  }
+
+  expect model_distance(game, game.top()) == hint.route.size - 1
+  for rung in hint.route[1..] { game.say(rung.word) }
+  expect game.is_won()
+}
+
+test "following one hint after another wins at par" {
+  var game = Game.new(puzzle.deal(Lexicon.built_in(), each(0..5), 5))
+  for _ in 0..5 { game.say(game.hint().route[1].word) }
+  expect game.is_won()
+}
