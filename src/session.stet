@@ -1,0 +1,65 @@
+// Answers each line that the player types.
+import unicode
+import ./game { Game }
+import ./story
+
+// A command is typed with a slash, since its name may be a word in the list too.
+table Command | summary: Str {
+  undo        | "take back the last rung"
+  restart     | "go back to the first word"
+  ladder      | "show your ladder so far"
+  rules       | "show what each slip does"
+  help        | "show this list"
+  quit        | "leave the ducks to it"
+}
+
+pub type Session { game: Game, pub readonly is_over: Bool = false }
+
+pub fn Session.new(take game: Game) -> Session { Session { game } }
+
+fn help() -> Text {
+  rows: List<List<Text>> = Command.all.map(command => ["  /{command.name}", "{command.summary}"])
+  heading = "Type a word that's one letter from the last, or one of these:"
+  "{heading}\n{unicode.format_table(rows, []).trim_end()}"
+}
+
+fn Session.run(edit self, command: Command) -> Text {
+  match command {
+    :undo => if @game.undo() { story.status(@game) } else { "There's no rung to take back." }
+    :restart => {
+      @game.restart()
+      story.status(@game)
+    }
+    :ladder => story.ladder_text(@game.rungs)
+    :rules => story.effects(@game.puzzle.rules.room)
+    :help => help()
+    :quit => {
+      @is_over = true
+      "You tiptoe out and shut the door."
+    }
+  }
+}
+
+fn Session.say(edit self, word: Str) -> Text {
+  from = @game.top()
+  @game.say(word) catch reason {
+    tip = if Command.from_name(word) is none { "" } else { " For the command, type /{word}." }
+    return story.refusal(@game, reason) + tip
+  }
+
+  commotion = story.commotion(@game.puzzle.rules.room, from, @game.top())
+  @is_over = @game.is_won()
+  if @is_over { return "{commotion}\n{story.victory(@game)}" }
+
+  is_near_miss = word == @game.puzzle.target().word
+  fizzle = if is_near_miss { "\nRight charm, wrong flock. It fizzles." } else { "" }
+  "{commotion}{fizzle}\n{story.status(@game)}"
+}
+
+pub fn Session.answer(edit self, line: [u8]) -> Text {
+  typed = line.utf8_lossy().trim().lower_ascii()
+  if typed.is_empty() { return story.status(@game) }
+  name = typed.strip_prefix("/") else return @say(typed)
+  command = Command.from_name(name) else return "There's no such command. Try /help."
+  @run(command)
+}

@@ -1,0 +1,54 @@
+import ./fixtures { small_game }
+
+// Returns the answer to the last of the lines.
+fn after(lines: [Str]) -> Text {
+  var session = Session.new(small_game()), answer = ""
+  for line in lines { answer = session.answer(line) }
+  answer
+}
+
+test "a rung is announced with its effect, and the room is drawn" {
+  expect after(["  BAT "]) == """
+    Changing a consonant for a consonant brings 1 duck. The cauldron quacks.
+    [🦆🦆🦆🦆🦆🦆 . . . . . .]
+    Rung 1: BAT with 6 ducks. You need COT with 2 ducks.
+    """
+}
+
+test "each refusal is explained" {
+  expect after(["cut"]) == "That word isn't in the spellbook."
+  expect after(["cat"]) == "You're already on CAT."
+  expect after(["dog"]) == "That's more than one letter from CAT."
+  expect after(["cot", "cat"])
+    == "Changing a vowel for a vowel would make 20 ducks, but the room holds 12."
+  expect after(["coat", "cat", "coat", "cat"])
+    == "Dropping a vowel sends 5 ducks away, but you have 4."
+  expect after(["undo"]) == "That word isn't in the spellbook. For the command, type /undo."
+  expect after(["/fly"]) == "There's no such command. Try /help."
+}
+
+test "the right word with the wrong flock doesn't end the game" {
+  var session = Session.new(small_game())
+  expect session.answer("cot").contains("Right charm, wrong flock.") and not session.is_over
+}
+
+test "a win is scored against par" {
+  var session = Session.new(small_game())
+  _ = session.answer("coat")
+  expect session.answer("cot").ends_with("CAT 5 > COAT 7 > COT 2\nThat's par, in 2 rungs.")
+  expect session.is_over
+  expect after(["coat", "cat", "bat", "hat", "cat", "coat", "cot"])
+    .ends_with("Par's ladder: CAT 5 > COAT 7 > COT 2\nThat's 7 rungs, 5 over par.")
+}
+
+test "undo and restart take rungs back" {
+  expect after(["/undo"]) == "There's no rung to take back."
+  expect after(["bat", "hat", "/undo", "/ladder"]) == "CAT 5 > BAT 6"
+  expect after(["bat", "hat", "/restart"]) == after([""])
+}
+
+test "any line gets an answer that's safe to print" (line: List<u8>) {
+  var session = Session.new(small_game())
+  answer = session.answer(line)
+  expect not answer.is_empty() and answer.bytes.all(byte => byte == '\n' or byte >= ' ')
+}

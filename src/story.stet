@@ -1,0 +1,116 @@
+// All that the game says to the player about a puzzle. No text here ends with a newline.
+import unicode
+import ./ducks { Effect, Room }
+import ./game { Game }
+import ./ladder { Refusal, Rung }
+import ./slips { Slip }
+
+fn duck_count(count: Int) -> Text { count.with_noun("duck", "ducks") }
+fn rung_count(count: Int) -> Text { count.with_noun("rung", "rungs") }
+fn charm(rung: Rung) -> Text { rung.word.upper_ascii() }
+fn place(rung: Rung) -> Text { "{charm(rung)} with {duck_count(rung.flock)}" }
+
+fn effect_text(effect: Effect) -> Text {
+  match effect {
+    :double => "doubles the flock"
+    :add(amount) => "brings {duck_count(amount)}"
+    :remove(amount) => "sends {duck_count(amount)} away"
+  }
+}
+
+pub fn effects(room: Room) -> Text {
+  rows: List<List<Text>> = Slip.all.map(slip => ["  {slip.label}", effect_text(room.effect(slip))])
+  heading = "The room holds {duck_count(room.capacity)}. The vowels are a, e, i, o and u."
+  "{heading}\n{unicode.format_table(rows, []).trim_end()}"
+}
+
+// Says where the player is and has to get to, and draws the room.
+pub fn status(game: Game) -> Text {
+  top = game.top()
+  picture = "🦆".repeat(top.flock) + " .".repeat(game.puzzle.rules.room.capacity - top.flock)
+  "[{picture}]\nRung {game.height()}: {place(top)}. You need {place(game.puzzle.target())}."
+}
+
+pub fn opening(game: Game, seed: Int) -> Text {
+  target = game.puzzle.target()
+  """
+    ONE LETTER, MORE DUCKS (seed {seed})
+
+    The charm was {charm(target)}. You said {charm(game.puzzle.start())}. Now there are ducks.
+    Work back to it by changing, adding or dropping one letter at a time, and arrive
+    with exactly the {duck_count(target.flock)} that your master ordered. Par is {rung_count(game.puzzle.par())}.
+
+    {effects(game.puzzle.rules.room)}
+
+    Type a word, or /help.
+
+    {status(game)}
+    """
+}
+
+// Tells of the ducks that came or went with this rung.
+pub fn commotion(room: Room, from: Rung, to: Rung) -> Text {
+  slip = slips.between(from.word, to.word) else panic("the referee allowed this rung")
+  effect = room.effect(slip)
+  sound = match effect {
+    :double if from.flock == 0 => "Silence. Twice nothing is nothing."
+    :double => "QUACK QUACK!"
+    :add(_) => arrivals[(to.flock + to.word.size) % arrivals.size]
+    :remove(_) if to.flock == 0 => "One last feather drifts to the floor."
+    :remove(_) => departures[(to.flock + to.word.size) % departures.size]
+  }
+
+  "{sentence_start(slip.label)} {effect_text(effect)}. {sound}"
+}
+
+const arrivals: List<Text> = [
+  "Soot tumbles down the chimney.",
+  "The cauldron quacks.",
+  "So that's what was in your hat.",
+  "The cat moves to a higher shelf.",
+]
+
+const departures: List<Text> = [
+  "There's a small, offended pop.",
+  "The window bangs.",
+  "Wet footprints lead to the door.",
+  "Your sandwich has gone too.",
+]
+
+fn sentence_start(words: Str) -> Text { words[..1].upper_ascii() + words[1..] }
+
+pub fn refusal(game: Game, reason: Refusal) -> Text {
+  top = game.top()
+  room = game.puzzle.rules.room
+  match reason {
+    :unlisted => "That word isn't in the spellbook."
+    :same_word => "You're already on {charm(top)}."
+    :too_far => "That's more than one letter from {charm(top)}."
+    :too_few(slip) =>
+      "{sentence_start(slip.label)} {effect_text(room.effect(slip))}, but you have {top.flock}."
+    :too_many(slip) => {
+      count = room.effect(slip).applied_to(top.flock)
+      "{sentence_start(slip.label)} would make {duck_count(count)}, but the room holds {room.capacity}."
+    }
+  }
+}
+
+pub fn ladder_text(rungs: [Rung]) -> Text {
+  rungs.map(rung => "{charm(rung)} {rung.flock}").join(" > ")
+}
+
+pub fn victory(game: Game) -> Text {
+  par = game.puzzle.par()
+  var lines: List<Text> = [
+    "{place(game.top())}! The charm takes hold, just as your master opens the door.",
+    "Your ladder: {ladder_text(game.rungs)}",
+  ]
+  if game.height() == par {
+    lines.push("That's par, in {rung_count(par)}.")
+  } else {
+    lines.push("Par's ladder: {ladder_text(game.puzzle.solution)}")
+    lines.push("That's {rung_count(game.height())}, {game.height() - par} over par.")
+  }
+
+  lines.join("\n")
+}
