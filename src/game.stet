@@ -52,6 +52,19 @@ pub fn Game.restart(edit self) {
   @rungs.truncate(1)
 }
 
+// Returns every rung that could come next, in alphabetical order.
+pub fn Game.moves(self) -> List<Rung> {
+  rules = @puzzle.rules
+  top = @top()
+  from = rules.lexicon.find(top.word) else panic("every rung is listed")
+  rules.lexicon.links(from).filter_map(link => {
+    Rung {
+      word: rules.lexicon.words[link.to],
+      flock: try rules.room.flock_after(link.slip, top.flock),
+    }
+  })
+}
+
 // The way to win: take back `undo` rungs, and then follow `route`, which begins where that leaves
 // the player.
 pub data Hint { undo: Size, route: List<Rung> }

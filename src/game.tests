@@ -79,6 +79,19 @@ test "after any play, a hint undoes the least and wins the soonest" (
   expect game.is_won()
 }
 
+test "after any play, the moves are all that the model allows" (
+  seed: Int,
+  left_out: u16,
+  actions: List<Action>,
+) {
+  game = played(seed, left_out, actions)
+  rules = game.puzzle.rules
+  top = game.top()
+  expect game.moves().map(rung => (rung.word, Int(rung.flock))) == rules.lexicon.words.filter_map(
+    word => (word, try model.flock_after(rules, top.word, top.flock, word))
+  )
+}
+
 test "following one hint after another wins at par" {
   var game = Game.new(puzzle.deal(Lexicon.built_in(), each(0..5), 5))
   for _ in 0..5 { game.say(game.hint().route[1].word) }

@@ -5,15 +5,18 @@ import ./story
 
 // A command is typed with a slash, since its name may be a word in the list too.
 table Command | summary: Str {
+  moves       | "list the words that you can say next"
+  hint        | "ask for the next rung toward both the charm and the flock"
   undo        | "take back the last rung"
   restart     | "go back to the first word"
   ladder      | "show your ladder so far"
   rules       | "show what each slip does"
+  solve       | "give up, and see par's ladder"
   help        | "show this list"
   quit        | "leave the ducks to it"
 }
 
-pub type Session { game: Game, pub readonly is_over: Bool = false }
+pub type Session { game: Game, hints: Size = 0, pub readonly is_over: Bool = false }
 
 pub fn Session.new(take game: Game) -> Session { Session { game } }
 
@@ -25,6 +28,11 @@ fn help() -> Text {
 
 fn Session.run(edit self, command: Command) -> Text {
   match command {
+    :moves => story.moves(@game)
+    :hint => {
+      @hints += 1
+      story.hint(@game.hint())
+    }
     :undo => if @game.undo() { story.status(@game) } else { "There's no rung to take back." }
     :restart => {
       @game.restart()
@@ -32,6 +40,10 @@ fn Session.run(edit self, command: Command) -> Text {
     }
     :ladder => story.ladder_text(@game.rungs)
     :rules => story.effects(@game.puzzle.rules.room)
+    :solve => {
+      @is_over = true
+      story.surrender(@game)
+    }
     :help => help()
     :quit => {
       @is_over = true
@@ -49,7 +61,7 @@ fn Session.say(edit self, word: Str) -> Text {
 
   commotion = story.commotion(@game.puzzle.rules.room, from, @game.top())
   @is_over = @game.is_won()
-  if @is_over { return "{commotion}\n{story.victory(@game)}" }
+  if @is_over { return "{commotion}\n{story.victory(@game, @hints)}" }
 
   is_near_miss = word == @game.puzzle.target().word
   fizzle = if is_near_miss { "\nRight charm, wrong flock. It fizzles." } else { "" }
@@ -57,6 +69,8 @@ fn Session.say(edit self, word: Str) -> Text {
 }
 
 pub fn Session.answer(edit self, line: [u8]) -> Text {
+  require not @is_over
+
   typed = line.utf8_lossy().trim().lower_ascii()
   if typed.is_empty() { return story.status(@game) }
   name = typed.strip_prefix("/") else return @say(typed)

@@ -1,4 +1,6 @@
 import ./fixtures { small_game }
+import ./ladder { Rung }
+import ./puzzle { Puzzle }
 
 // Returns the answer to the last of the lines.
 fn after(lines: [Str]) -> Text {
@@ -45,6 +47,42 @@ test "undo and restart take rungs back" {
   expect after(["/undo"]) == "There's no rung to take back."
   expect after(["bat", "hat", "/undo", "/ladder"]) == "CAT 5 > BAT 6"
   expect after(["bat", "hat", "/restart"]) == after([""])
+}
+
+test "the moves are grouped by flock, without those that the room forbids" {
+  expect after(["coat", "cat", "/moves"]) == """
+    From CAT with 2 ducks, you can say:
+      3 ducks:  BAT HAT
+      4 ducks:  COAT COT
+    """
+}
+
+test "a player with no moves is told so, and a hint shows the way back" {
+  rules = fixtures.small_rules("bat cat cot")
+  var session = Session.new(Game.new(Puzzle.new(rules, Rung { word: "cat", flock: 6 }, ["bat"])))
+  expect session.answer("cot").ends_with("No word will work from here. Try /undo.")
+  expect session.answer("/moves") == "No word will work from here. Try /undo."
+  expect session.answer("/hint") == """
+    The eldest duck sighs: "This is a dead end. Undo 1 rung, to CAT with 6 ducks.
+    Then say BAT, for 7 ducks. You can finish in 1 rung from there."
+    """
+}
+
+test "a hint passes over the target word if the flock would be wrong, and is counted" {
+  expect after(["/hint"])
+    == "The eldest duck mutters: \"You can finish in 2 rungs. First say COAT, for 7 ducks.\""
+  expect after(["/hint", "coat", "cot"]).ends_with("wants credit for 1 hint.")
+}
+
+test "a command's name can be a rung" {
+  rules = fixtures.small_rules("hint hunt lint")
+  var session = Session.new(Game.new(Puzzle.new(rules, Rung { word: "lint", flock: 1 }, ["hint"])))
+  expect session.answer("hint").contains("That's par")
+}
+
+test "giving up shows par's ladder, and ends the game" {
+  var session = Session.new(small_game())
+  expect session.answer("/solve").ends_with("CAT 5 > COAT 7 > COT 2") and session.is_over
 }
 
 test "any line gets an answer that's safe to print" (line: List<u8>) {

@@ -1,7 +1,7 @@
 // All that the game says to the player about a puzzle. No text here ends with a newline.
 import unicode
 import ./ducks { Effect, Room }
-import ./game { Game }
+import ./game { Game, Hint }
 import ./ladder { Refusal, Rung }
 import ./slips { Slip }
 
@@ -24,11 +24,14 @@ pub fn effects(room: Room) -> Text {
   "{heading}\n{unicode.format_table(rows, []).trim_end()}"
 }
 
+const stuck = "No word will work from here. Try /undo."
+
 // Says where the player is and has to get to, and draws the room.
 pub fn status(game: Game) -> Text {
   top = game.top()
   picture = "🦆".repeat(top.flock) + " .".repeat(game.puzzle.rules.room.capacity - top.flock)
-  "[{picture}]\nRung {game.height()}: {place(top)}. You need {place(game.puzzle.target())}."
+  goal = "Rung {game.height()}: {place(top)}. You need {place(game.puzzle.target())}."
+  if game.moves().is_empty() { "[{picture}]\n{goal}\n{stuck}" } else { "[{picture}]\n{goal}" }
 }
 
 pub fn opening(game: Game, seed: Int) -> Text {
@@ -99,7 +102,35 @@ pub fn ladder_text(rungs: [Rung]) -> Text {
   rungs.map(rung => "{charm(rung)} {rung.flock}").join(" > ")
 }
 
-pub fn victory(game: Game) -> Text {
+// Lists the words that can come next, by the flock that they'd leave.
+pub fn moves(game: Game) -> Text {
+  rungs = game.moves().sorted_by(rung => rung.flock)
+  if rungs.is_empty() { return stuck }
+
+  var rows = List<List<Text>>()
+  for group in rungs.chunks_by(rung => rung.flock) {
+    rows.push(["  {duck_count(group[0].flock)}:", group.map(rung => charm(rung)).join(" ")])
+  }
+
+  "From {place(game.top())}, you can say:\n{unicode.format_table(rows, []).trim_end()}"
+}
+
+pub fn hint(advice: Hint) -> Text {
+  require advice.route.size >= 2
+
+  left = "You can finish in {rung_count(advice.route.size - 1)}"
+  next = "say {charm(advice.route[1])}, for {duck_count(advice.route[1].flock)}"
+  if advice.undo == 0 { return "The eldest duck mutters: \"{left}. First {next}.\"" }
+
+  back = "Undo {rung_count(advice.undo)}, to {place(advice.route[0])}"
+  "The eldest duck sighs: \"This is a dead end. {back}.\nThen {next}. {left} from there.\""
+}
+
+pub fn surrender(game: Game) -> Text {
+  "Your master rolls up a sleeve, and shows you how it's done:\n{ladder_text(game.puzzle.solution)}"
+}
+
+pub fn victory(game: Game, hints: Int) -> Text {
   par = game.puzzle.par()
   var lines: List<Text> = [
     "{place(game.top())}! The charm takes hold, just as your master opens the door.",
@@ -110,6 +141,10 @@ pub fn victory(game: Game) -> Text {
   } else {
     lines.push("Par's ladder: {ladder_text(game.puzzle.solution)}")
     lines.push("That's {rung_count(game.height())}, {game.height() - par} over par.")
+  }
+
+  if hints > 0 {
+    lines.push("The eldest duck wants credit for {hints.with_noun("hint", "hints")}.")
   }
 
   lines.join("\n")
