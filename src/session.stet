@@ -53,13 +53,12 @@ fn Session.run(edit self, command: Command) -> Text {
 }
 
 fn Session.say(edit self, word: Str) -> Text {
-  from = @game.top()
   @game.say(word) catch reason {
     tip = if Command.from_name(word) is none { "" } else { " For the command, type /{word}." }
     return story.refusal(@game, reason) + tip
   }
 
-  commotion = story.commotion(@game.puzzle.rules.room, from, @game.top())
+  commotion = story.commotion(@game)
   @is_over = @game.is_won()
   if @is_over { return "{commotion}\n{story.victory(@game, @hints)}" }
 

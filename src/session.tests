@@ -17,6 +17,10 @@ test "a rung is announced with its effect, and the room is drawn" {
     """
 }
 
+test "the same slip twice running doesn't repeat its joke" {
+  expect after(["bat"]).lines()[0] != after(["bat", "hat"]).lines()[0]
+}
+
 test "each refusal is explained" {
   expect after(["cut"]) == "That word isn't in the spellbook."
   expect after(["cat"]) == "You're already on CAT."

@@ -51,16 +51,20 @@ pub fn opening(game: Game, seed: Int) -> Text {
     """
 }
 
-// Tells of the ducks that came or went with this rung.
-pub fn commotion(room: Room, from: Rung, to: Rung) -> Text {
+// Tells of the ducks that came or went with the top rung.
+pub fn commotion(game: Game) -> Text {
+  require game.height() > 0
+
+  from = game.rungs[game.height() - 1]
+  to = game.top()
   slip = slips.between(from.word, to.word) else panic("the referee allowed this rung")
-  effect = room.effect(slip)
+  effect = game.puzzle.rules.room.effect(slip)
   sound = match effect {
     :double if from.flock == 0 => "Silence. Twice nothing is nothing."
     :double => "QUACK QUACK!"
-    :add(_) => arrivals[(to.flock + to.word.size) % arrivals.size]
+    :add(_) => arrivals[game.height() % arrivals.size]
     :remove(_) if to.flock == 0 => "One last feather drifts to the floor."
-    :remove(_) => departures[(to.flock + to.word.size) % departures.size]
+    :remove(_) => departures[game.height() % departures.size]
   }
 
   "{sentence_start(slip.label)} {effect_text(effect)}. {sound}"
