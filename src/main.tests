@@ -1,7 +1,14 @@
 // These tests run the real main on a simulated machine.
-import server/scenarios { becomes_true, run_command, start_command }
+import server/scenarios { CommandResult, becomes_true, run_command, start_command }
 
-fn with_tool(scene: fn()) { scenarios.run(main, autostart: false, scene) }
+fn with_tool(scene: fn()) {
+  scenarios.run(
+    main,
+    autostart: false,
+    files: [("pond", "Quack\nquick\nduck's\n"), ("apart", "duck goose"), ("empty", "")],
+    scene,
+  )
+}
 
 test "par's ladder wins the puzzle that's shown, and ends the game" with scenarios {
   dealt = puzzle.deal(Lexicon.built_in(), 7, 3)
@@ -30,6 +37,37 @@ test "the seed that's printed deals the same puzzle again" with scenarios {
     first = run_command("").stdout
     seed = first.lines()[0].trim_prefix("ONE LETTER, MORE DUCKS (seed ").trim_suffix(")")
     expect run_command("--seed {seed}").stdout == first
+  })
+}
+
+test "a supplied list replaces the built-in one" with scenarios {
+  with_tool(() => {
+    // One of the first two is the start, and the other wins.
+    result = run_command("--words pond --par 1 --seed 1", input: "duck\nquack\nquick\n")
+    expect result.stdout.contains("isn't in the spellbook")
+    expect result.stdout.ends_with("That's par, in 1 rung.\n\n")
+    expect result.stderr == "ducks: skipped 1 entry with characters other than a to z\n"
+  })
+}
+
+test "a par that the list can't give is lowered, with a warning" with scenarios {
+  with_tool(() => {
+    result = run_command("--words pond --par 99 --seed 1")
+    expect result.exit_code == 0
+    expect result.stderr.contains("ducks: found no puzzle with par 99, so this one has par ")
+  })
+}
+
+test "a list that's missing or has no ladder is refused" with scenarios {
+  with_tool(() => {
+    expect run_command("--words lost")
+      == CommandResult { exit_code: 2, stderr: "ducks: \"lost\": no such file or folder\n" }
+    for name in ["apart", "empty"] {
+      expect run_command("--words {name}") == CommandResult {
+        exit_code: 2,
+        stderr: "ducks: no two words in the list are one letter apart\n",
+      }
+    }
   })
 }
 
