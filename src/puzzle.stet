@@ -36,21 +36,19 @@ data Draft { start: Rung, words: List<Text>, is_tricky: Bool }
 
 fn Draft.rank(self) -> (Int, Bool) { (@words.size, @is_tricky) }
 
-// Picks a target in the search's last layer. Returns none if the search got nowhere.
+// Picks a target as far from the start as the search got. It's never the starting word, since the
+// charm has been mispronounced. Returns none if the search reached no other.
 fn draft(rules: Rules, start: Rung, explored: Search, edit rng: random.Rng) -> Draft? {
-  depth = explored.depth()
-  if depth == 0 { return none }
+  for depth, layer in reverse explored.layers {
+    others = layer.keys().filter(word => rules.lexicon.words[word] != start.word)
+    tricky = others.filter(word => explored.layers[..depth].any(earlier => earlier.has(word)))
+    word = rng.choice(if tricky.is_empty() { others } else { tricky }) else continue
+    flock = rng.choice(search.members(layer[word])) else panic("a layer's words have flocks")
+    words = explored.words_to(rules, depth, word, flock)
+    return Draft { start, words, is_tricky: not tricky.is_empty() }
+  }
 
-  furthest = explored.layers[depth]
-  tricky = furthest.keys().filter(word => {
-    rules.lexicon.words[word] != start.word
-      and explored.layers[..depth].any(layer => layer.has(word))
-  })
-
-  word = rng.choice(if tricky.is_empty() { furthest.keys() } else { tricky })
-    else panic("no layer is empty")
-  flock = rng.choice(search.members(furthest[word])) else panic("a layer's words have flocks")
-  Draft { start, words: explored.words_to(rules, word, flock), is_tricky: not tricky.is_empty() }
+  none
 }
 
 // A list may have no tricky puzzle of the wanted par, so settle for the best one found after

@@ -9,7 +9,7 @@ test "par is the model's shortest ladder" (seed: Int, left_out: u16, par: SmallP
   target = puzzle.target()
   distances = model.distances(puzzle.rules, start.word, start.flock)
   expect distances.get((target.word, target.flock)) == puzzle.par()
-  expect 1 <= puzzle.par() <= par
+  expect 1 <= puzzle.par() <= par and start.word != target.word
 }
 
 // Returns true if there's a ladder of fewer rungs than this to the word, ignoring the ducks.
@@ -42,6 +42,11 @@ test "a seed repeats its puzzle, in whatever order the words come" (seed: Int, l
 test "one pair of neighbors is enough, at any par" (seed: Int, par: Par) {
   puzzle = deal(Lexicon.parse("apple duck ducks goose swan"), seed, par)
   expect puzzle.solution.all(rung => rung.word.starts_with("duck"))
+}
+
+test "the charm isn't the starting word, even if the longest ladder ends there" {
+  puzzle = deal(Lexicon.parse("cat cot"), 410_469, 4)
+  expect puzzle.start().word != puzzle.target().word
 }
 
 test "a list with no neighbors has no puzzle" {

@@ -79,14 +79,14 @@ fn Search.source(self, rules: Rules, depth: Int, word: WordId, flock: Flock) -> 
   panic("all that's in a layer came from the layer before")
 }
 
-// Returns the words to say, to get from the start to this word and flock in the last layer.
-pub fn Search.words_to(self, rules: Rules, word: WordId, flock: Flock) -> List<Text> {
-  require @reaches(@depth(), word, flock)
+// Returns the words to say, to get from the start to this word and flock in the layer at `depth`.
+pub fn Search.words_to(self, rules: Rules, depth: Int, word: WordId, flock: Flock) -> List<Text> {
+  require @reaches(depth, word, flock)
 
   var words = List<Text>(), place = (word, flock)
-  for depth in reverse 1..@layers.size {
+  for layer in reverse 1..=depth {
     words.push(rules.lexicon.words[place.0])
-    place = @source(rules, depth, place.0, place.1)
+    place = @source(rules, layer, place.0, place.1)
   }
 
   words.reversed()
@@ -99,7 +99,7 @@ fn shortest_words(rules: Rules, from: Rung, to: Rung) -> List<Text>? {
     if not search.deepen(rules) { return none }
   }
 
-  search.words_to(rules, target, to.flock)
+  search.words_to(rules, search.depth(), target, to.flock)
 }
 
 // Returns a shortest ladder between the rungs, including both, or none if there isn't one.
