@@ -40,12 +40,12 @@ pub fn opening(game: Game, seed: Int) -> Text {
     ONE LETTER, MORE DUCKS (seed {seed})
 
     The charm was {charm(target)}. You said {charm(game.puzzle.start())}. Now there are ducks.
-    Work back to it by changing, adding or dropping one letter at a time, and arrive
-    with exactly the {duck_count(target.flock)} that your master ordered. Par is {rung_count(game.puzzle.par())}.
+    Work back to {charm(target)} by changing, adding or dropping one letter at a time, and
+    arrive with exactly the {duck_count(target.flock)} that your master ordered. Par is {rung_count(game.puzzle.par())}.
 
     {effects(game.puzzle.rules.room)}
 
-    Type a word, or /help.
+    Type a word. /moves lists the ones that work, and /help has more.
 
     {status(game)}
     """
