@@ -16,3 +16,18 @@
 5. Every puzzle can be won: par is the length of a real ladder that meets both targets.
 6. A hint never leads me astray: it's the next rung of a shortest ladder to both targets.
 7. The same seed, par and words give me the same puzzle.
+
+## Other rules
+- There are seven kinds of slip: changing a vowel for a vowel, a consonant for a consonant, or one
+  for the other, and adding or dropping a vowel or a consonant. Y is a consonant. Swapping two
+  letters is two edits.
+- Each deal has one doubling, three different additions and three different removals, of 1 to 5
+  ducks. The room holds 18 to 30 ducks, and the flock starts at 5 to 9.
+- The charm is never the starting word. Where the list allows it and par is above 1, a shorter
+  ladder reaches the charm with the wrong flock.
+- If no puzzle of the wanted par turns up, the longest one found is dealt, with a warning.
+- The right word with the wrong flock is an ordinary rung, and play goes on.
+- Rungs that were taken back don't count against par. Hints are counted at the end, but cost nothing.
+- Commands begin with a slash, so `hint` and `undo` can be rungs. A blank line shows where you are.
+- A run is one puzzle. It exits with 0 after a win, `/solve`, `/quit` or the end of input, and with
+  2 for a bad option, input that can't be read, or a list with no two words one edit apart.
