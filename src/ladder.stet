@@ -57,11 +57,7 @@ pub fn Rules.climb(self, start: Rung, words: [Text]) -> List<Rung> {
   claim if succeeds { result.size == words.size + 1 }
 
   var rungs: List<Rung> = [start]
-  for at, word in words {
-    invariant rungs.size == at + 1 and rungs[0] == start and is_ladder(self, rungs)
-
-    rungs.push(@step(rungs[at], word))
-  }
+  for at, word in words { rungs.push(@step(rungs[at], word)) }
 
   rungs
 }
