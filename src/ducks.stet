@@ -41,6 +41,14 @@ pub fn Room.flock_after(self, slip: Slip, flock: Flock) -> Flock? {
 
 // Deals one doubling, three additions and three removals, all of them different.
 pub fn deal_room(edit rng: random.Rng) -> Room {
+  claim 18 <= result.capacity <= 30
+  claim result.effects.count(effect => effect is :double) == 1
+  claim result.effects.count(effect => effect is :add(_)) == 3
+  claim result.effects.count(effect => effect is :remove(_)) == 3
+  claim every j in 0..7 {
+    every i in 0..j { result.effects[i] != result.effects[j] }
+  }
+
   amounts: [Amount; 5] = [1, 2, 3, 4, 5]
   added = rng.sample(amounts, 3)
   removed = rng.sample(amounts, 3)
@@ -59,5 +67,7 @@ pub fn deal_room(edit rng: random.Rng) -> Room {
 
 // Deals a flock that any slip can follow, so that any two neighboring words make a puzzle.
 pub fn deal_flock(edit rng: random.Rng) -> Flock {
+  claim 5 <= result <= 9
+
   max_amount + rng.below(min_room / 2 - max_amount + 1)
 }

@@ -36,3 +36,16 @@ test "any slip can be the one that doubles" {
 
   expect doubling.size == Slip.all.size
 }
+
+test "every size of room, starting flock and amount gets dealt" {
+  var capacities = Set<Int>(), flocks = Set<Int>(), effects = Set<Effect>()
+  for seed in 0..200 {
+    var rng = random.new(seed)
+    room = deal_room(edit rng)
+    capacities.add(room.capacity)
+    effects.extend(room.effects)
+    flocks.add(deal_flock(edit rng))
+  }
+
+  expect capacities.size == 13 and flocks.size == 5 and effects.size == 11
+}

@@ -21,6 +21,34 @@ test "par's ladder wins the puzzle that's shown, and ends the game" with scenari
   })
 }
 
+test "seed 3 is the puzzle in README.md, and plays as it says" with scenarios {
+  with_tool(() => {
+    result = run_command("--seed 3", input: "beat\nbear\ngear\n/undo\near\ngear\n")
+    expect result.stdout.starts_with("""
+      ONE LETTER, MORE DUCKS (seed 3)
+
+      The charm was GEAR. You said BET. Now there are ducks.
+      Work back to GEAR by changing, adding or dropping one letter at a time, and
+      arrive with exactly the 15 ducks that your master ordered. Par is 4 rungs.
+
+      The room holds 26 ducks. The vowels are a, e, i, o and u.
+        changing a vowel for a vowel               brings 3 ducks
+        changing a consonant for a consonant       sends 4 ducks away
+        changing a vowel for a consonant, or back  brings 1 duck
+        adding a vowel                             doubles the flock
+        adding a consonant                         sends 1 duck away
+        dropping a vowel                           sends 3 ducks away
+        dropping a consonant                       brings 4 ducks
+      """)
+    expect result.stdout.contains("Rung 3: GEAR with 8 ducks. You need GEAR with 15 ducks.")
+    expect result.stdout.ends_with("""
+      GEAR with 15 ducks! The charm takes hold, just as your master opens the door.
+      Your ladder: BET 8 > BEAT 16 > BEAR 12 > EAR 16 > GEAR 15
+      That's par, in 4 rungs.\n\n
+      """)
+  })
+}
+
 test "each line is answered before the next is typed" with scenarios {
   with_tool(() => {
     process = start_command("--seed 1")

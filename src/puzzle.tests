@@ -1,5 +1,6 @@
 import ./fixtures { words_from_pool }
 import ./model
+import ./story
 
 type SmallPar = Int where 1 <= it <= 12
 
@@ -51,4 +52,33 @@ test "the charm isn't the starting word, even if the longest ladder ends there" 
 
 test "a list with no neighbors has no puzzle" {
   expect deal(Lexicon.parse(each("", "duck", "duck DUCK", "duck goose")), 1, 5) fails NoLadder {}
+}
+
+fn ladder_for(lexicon: Lexicon, seed: Int, par: Par) -> Text {
+  dealt = deal(lexicon, seed, par)
+  "room for {dealt.rules.room.capacity}: {story.ladder_text(dealt.solution)}"
+}
+
+fn built_in_ladder(seed: Int, par: Par) -> Text { ladder_for(Lexicon.built_in(), seed, par) }
+
+// Players pass seeds on. If one of these changes, so has the puzzle behind every shared seed.
+test built_in_ladder {
+  0, 4               => "room for 19: WAVY 8 > WAY 9 > AWAY 5 > WAY 8 > JAY 3"
+  1, 4               => "room for 30: AWL 8 > OWL 5 > AWL 2 > AIL 4 > AILS 2"
+  2, 4               => "room for 26: CROW 9 > COW 5 > CAW 4 > AW 0 > PAW 3"
+  -1, 4              => "room for 24: SAID 7 > AID 12 > AIL 11 > OIL 14 > SOIL 18"
+  999_999, 4         => "room for 23: TORE 5 > TOE 3 > DOE 6 > DOLE 8 > DOPE 16"
+  Int.max_value(), 4 => "room for 19: WICK 7 > NICK 9 > NECK 4 > HECK 6 > DECK 8"
+  5, 1               => "room for 22: DAMP 8 > DUMP 7"
+  5, 2               => "room for 22: DAMP 8 > CAMP 16 > AMP 17"
+  5, 7               => "room for 22: DAMP 8 > DAM 9 > DAME 5 > CAME 10 > CAM 5 > CAP 10 > ZAP 20 > ZIP 19"
+}
+
+test "a seed keeps its puzzle on a supplied list, and where par has to be lowered" {
+  lexicon = Lexicon.parse("cold cord card ward warm word worm")
+  expect ladder_for(lexicon, 1, 4) == "room for 30: WARD 8 > CARD 12 > CORD 9 > CARD 6 > CORD 3"
+
+  longest = deal(lexicon, 1, 99)
+  expect longest.start() == Rung { word: "cold", flock: 8 }
+  expect longest.target() == Rung { word: "worm", flock: 0 } and longest.par() == 19
 }
