@@ -15,9 +15,10 @@ pub spec fn is_sound(rules: Rules, rung: Rung) -> Bool {
 
 // The words are one edit apart, and the flock has changed by that slip's effect.
 pub spec fn follows(rules: Rules, from: Rung, to: Rung) -> Bool {
-  slips.is_one_edit(from.word, to.word)
-    and slips.between(from.word, to.word) is some(slip)
-    and to.flock == rules.room.effect(slip).applied_to(from.flock)
+  slips.is_one_edit(from.word, to.word) and any slip: Slip {
+    slips.is_slip(slip, from.word, to.word)
+      and to.flock == rules.room.effect(slip).applied_to(from.flock)
+  }
 }
 
 pub spec fn is_ladder(rules: Rules, rungs: [Rung]) -> Bool {
@@ -27,9 +28,10 @@ pub spec fn is_ladder(rules: Rules, rungs: [Rung]) -> Bool {
 }
 
 pub spec fn is_allowed(rules: Rules, from: Rung, word: Str) -> Bool {
-  rules.lexicon.words.has(word)
-    and slips.between(from.word, word) is some(slip)
-    and 0 <= rules.room.effect(slip).applied_to(from.flock) <= rules.room.capacity
+  rules.lexicon.words.has(word) and any slip: Slip {
+    slips.is_slip(slip, from.word, word)
+      and 0 <= rules.room.effect(slip).applied_to(from.flock) <= rules.room.capacity
+  }
 }
 
 // Returns the rung that saying this word leads to.

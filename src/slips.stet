@@ -36,6 +36,30 @@ pub spec fn is_one_edit(from: [u8], to: [u8]) -> Bool {
   any at in 0..max(from.size, to.size) { is_edit_at(from, to, at) }
 }
 
+// This repeats `is_vowel` on purpose, so that a slip in one doesn't change the other.
+spec fn is_among_vowels(letter: u8) -> Bool { "aeiou".bytes.has(letter) }
+
+// The edit at this position is of this kind, as the kind's label describes it.
+pub spec fn is_slip_at(slip: Slip, from: [u8], to: [u8], at: Int) -> Bool {
+  match slip {
+    :change_vowel =>
+      is_changed_at(from, to, at) and is_among_vowels(from[at]) and is_among_vowels(to[at])
+    :change_consonant =>
+      is_changed_at(from, to, at) and not is_among_vowels(from[at]) and not is_among_vowels(to[at])
+    :change_across =>
+      is_changed_at(from, to, at) and is_among_vowels(from[at]) != is_among_vowels(to[at])
+    :add_vowel => is_extra_at(from, to, at) and is_among_vowels(to[at])
+    :add_consonant => is_extra_at(from, to, at) and not is_among_vowels(to[at])
+    :drop_vowel => is_extra_at(to, from, at) and is_among_vowels(from[at])
+    :drop_consonant => is_extra_at(to, from, at) and not is_among_vowels(from[at])
+  }
+}
+
+// A slip of this kind turns one word into the other.
+pub spec fn is_slip(slip: Slip, from: [u8], to: [u8]) -> Bool {
+  any at in 0..max(from.size, to.size) { is_slip_at(slip, from, to, at) }
+}
+
 // Returns the length of the start that the words share.
 fn first_difference(a: [u8], b: [u8]) -> Size {
   claim result <= min(a.size, b.size)
@@ -59,6 +83,9 @@ table change(was_vowel: Bool, is_now_vowel: Bool) -> Slip {
 // Returns none unless the words are exactly one edit apart.
 pub fn between(from: [u8], to: [u8]) -> Slip? {
   claim (result is not none) == is_one_edit(from, to)
+
+  // It's the right kind, and no other kind fits, even if the edit could be in several places.
+  claim every slip: Slip { (result == slip) == is_slip(slip, from, to) }
 
   at = first_difference(from, to)
   if to.size == from.size and at < from.size and from[at + 1..] == to[at + 1..] {
