@@ -57,6 +57,9 @@ pub fn Rules.climb(self, start: Rung, words: [Text]) -> List<Rung> {
   proved require is_sound(self, start)
   claim if succeeds { is_ladder(self, result) and result[0] == start }
   claim if succeeds { result.size == words.size + 1 }
+  claim if succeeds {
+    every i in 0..words.size { result[i + 1].word == words[i] }
+  }
 
   var rungs: List<Rung> = [start]
   for at, word in words { rungs.push(@step(rungs[at], word)) }

@@ -29,7 +29,15 @@ fn read_lexicon(file: cli.File?) -> Lexicon {
   lexicon
 }
 
-fn play(take session: Session) {
+fn play(edit session: Session) {
+  // Each answer is printed once, before the next line is answered.
+  claim before Session.answer(_, _) { Console.print.calls.size == Session.answer.calls.size }
+  claim Console.print.calls.size == Session.answer.calls.size
+  claim before Console.print(text) { last Session.answer returned reply and text == "{reply}\n" }
+
+  // Play stops only when the session is over, or the input is.
+  claim if succeeds { session.is_over or last io.Reader.read_line returned none }
+
   var input = io.stdin()
   while not session.is_over and input.read_line() is some(line) {
     Console.print("{session.answer(line)}\n")
@@ -52,6 +60,7 @@ fn main() -> u8 {
 
   game = Game.new(dealt)
   Console.print("{story.opening(game, seed)}\n")
-  play(Session.new(game)) catch e { return io.report(2, "ducks: {e}") }
+  var session = Session.new(game)
+  play(edit session) catch e { return io.report(2, "ducks: {e}") }
   0
 }

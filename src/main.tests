@@ -60,6 +60,16 @@ test "each line is answered before the next is typed" with scenarios {
   })
 }
 
+test "a win, /solve and /quit each end the run while the input is still open" with scenarios {
+  last_lines = each("beat\nbear\near\ngear\n", "/solve\n", " /QUIT\r\n")
+  with_tool(() => {
+    process = start_command("--seed 3")
+    process.type_text("{last_lines}/help\n")
+    expect process.wait_for_exit(1s) == 0
+    expect not process.stdout().contains("/restart")
+  })
+}
+
 test "the seed that's printed deals the same puzzle again" with scenarios {
   with_tool(() => {
     first = run_command("").stdout

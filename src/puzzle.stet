@@ -13,6 +13,8 @@ pub type Puzzle {
   pub readonly solution: List<Rung>,  // including the start
 }
   claim @solution.size >= 2 and ladder.is_ladder(@rules, @solution)
+  // No game is won before it begins.
+  claim @solution[0].word != @solution[@solution.size - 1].word
 
 // No two of the list's words are one edit apart.
 pub data NoLadder {}
@@ -23,7 +25,7 @@ pub fn Puzzle.par(self) -> Int { @solution.size - 1 }
 
 // Makes the puzzle that these words solve. Fails if the referee refuses one of them.
 pub fn Puzzle.new(take rules: Rules, start: Rung, words: [Text]) -> Puzzle {
-  require not words.is_empty()
+  require words.last() is some(charm) and charm != start.word
   require rules.lexicon.find(start.word) is not none and start.flock <= rules.room.capacity
 
   solution = rules.climb(start, words)

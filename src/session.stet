@@ -1,6 +1,7 @@
 // Answers each line that the player types.
 import unicode
 import ./game { Game }
+import ./ladder
 import ./story
 
 // A command is typed with a slash, since its name may be a word in the list too.
@@ -17,8 +18,15 @@ table Command | summary: Str {
 }
 
 pub type Session { game: Game, hints: Size = 0, pub readonly is_over: Bool = false }
+  // Play never goes on past a rung that has both the charm and the flock.
+  claim @is_over or not @game.rungs.has(@game.puzzle.target())
 
-pub fn Session.new(take game: Game) -> Session { Session { game } }
+pub fn Session.new(take game: Game) -> Session {
+  proved require not game.rungs.has(game.puzzle.target())
+  claim identical(result.game, game) and not result.is_over
+
+  Session { game }
+}
 
 fn help() -> Text {
   rows: List<List<Text>> = Command.all.map(command => ["  /{command.name}", "{command.summary}"])
@@ -27,6 +35,8 @@ fn help() -> Text {
 }
 
 fn Session.run(edit self, command: Command) -> Text {
+  proved require not @is_over
+
   match command {
     :moves => story.moves(@game)
     :hint => {
@@ -53,6 +63,8 @@ fn Session.run(edit self, command: Command) -> Text {
 }
 
 fn Session.say(edit self, word: Str) -> Text {
+  proved require not @is_over
+
   @game.say(word) catch reason {
     tip = if Command.from_name(word) is none { "" } else { " For the command, type /{word}." }
     return story.refusal(@game, reason) + tip
@@ -67,10 +79,38 @@ fn Session.say(edit self, word: Str) -> Text {
   "{commotion}{fizzle}\n{story.status(@game)}"
 }
 
+fn normalized(line: [u8]) -> Text { line.utf8_lossy().trim().lower_ascii() }
+
 pub fn Session.answer(edit self, line: [u8]) -> Text {
   require not @is_over
+  proved require not @is_over
+  spec entry = normalized(line)
+  spec earlier = (old self).game
 
-  typed = line.utf8_lossy().trim().lower_ascii()
+  // A win is announced exactly when the game is won, and the answer ends with it.
+  claim (story.victory called) == @game.is_won()
+  claim every story.victory returned announcement { result.ends_with(announcement) }
+
+  // Nothing else ends a session, unless the player asks.
+  claim @is_over == (@game.is_won() or entry == "/solve" or entry == "/quit")
+
+  // A word adds its rung if the rules allow it, and otherwise changes nothing.
+  claim if not entry.is_empty() and not entry.starts_with("/") {
+    if ladder.is_allowed(earlier.puzzle.rules, earlier.top(), entry) {
+      @game.rungs == earlier.rungs + [@game.top()] and @game.top().word == entry
+    } else {
+      identical(self, old self)
+    }
+  }
+
+  // Only two commands move the player, and nothing changes the puzzle.
+  claim if entry.is_empty() or entry.starts_with("/") {
+    entry == "/undo" or entry == "/restart" or @game.rungs == earlier.rungs
+  }
+
+  claim identical(@game.puzzle, earlier.puzzle)
+
+  typed = normalized(line)
   if typed.is_empty() { return story.status(@game) }
   name = typed.strip_prefix("/") else return @say(typed)
   command = Command.from_name(name) else return "There's no such command. Try /help."

@@ -121,6 +121,7 @@ pub fn moves(game: Game) -> Text {
 
 pub fn hint(advice: Hint) -> Text {
   require advice.route.size >= 2
+  proved require advice.route.size >= 2
 
   left = "You can finish in {rung_count(advice.route.size - 1)}"
   next = "say {charm(advice.route[1])}, for {duck_count(advice.route[1].flock)}"
@@ -135,6 +136,8 @@ pub fn surrender(game: Game) -> Text {
 }
 
 pub fn victory(game: Game, hints: Int) -> Text {
+  proved require game.is_won()
+
   par = game.puzzle.par()
   var lines: List<Text> = [
     "{place(game.top())}! The charm takes hold, just as your master opens the door.",

@@ -15,6 +15,11 @@ printf '/help\n/quit\n' | "$PROGRAM" --seed 1 > out
 grep -q 'Par is 4 rungs' out
 grep -q 'You tiptoe out' out
 
+# A folder can be opened as standard input, but not read.
+status=0
+"$PROGRAM" --seed 1 < . > out 2> err || status=$?
+[ "$status" = 2 ] && grep -q '^ducks: ' err || { echo "unreadable input gave $status:"; cat err; exit 1; }
+
 for seed in 1 2 3; do wins_at_par 4 --seed "$seed"; done
 wins_at_par 12 --seed 4
 
