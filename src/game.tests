@@ -97,3 +97,33 @@ test "following one hint after another wins at par" {
   for _ in 0..5 { game.say(game.hint().route[1].word) }
   expect game.is_won()
 }
+
+// Returns about this many of the items, evenly spaced, including the last.
+fn spread<T: Copy + Owned>(items: [T], count: Int) -> List<T> {
+  items.chunks(max(items.size / count, 1)).map(chunk => chunk[chunk.size - 1])
+}
+
+test "on the built-in list too, hints are shortest and dead ends are real" {
+  set_time_limit(120s)
+  seed = each(2, 3, 4)
+  var game = Game.new(puzzle.deal(Lexicon.built_in(), seed, 2 * seed))
+  rules = game.puzzle.rules
+  start = game.puzzle.start()
+  target = game.puzzle.target()
+  neighbors = model.neighbors(rules.lexicon.words)
+  routes = model.routes(rules, neighbors, start.word, start.flock)
+  left = model.distances_to(rules, neighbors, target.word, target.flock)
+
+  live = routes.keys().filter(place => left.has(place))
+  dead = routes.keys().filter(place => not left.has(place))
+  expect live.size > 0 and dead.size > 0
+  for place in spread(live, 8) + spread(dead, 8) {
+    game.restart()
+    for word in routes[place] { game.say(word) }
+
+    distances = game.rungs.filter_map(rung => left.get((rung.word, rung.flock)))
+    hint = game.hint()
+    expect hint.undo == game.rungs.size - distances.size
+    expect hint.route.size - 1 == distances.last()
+  }
+}

@@ -1,3 +1,5 @@
+import ./model
+
 test "a list is folded to lower case, sorted and rid of repeats" {
   lexicon = Lexicon.parse("\u{feff}dog\r\nCat  cot\n\n\tCAT")
   expect lexicon.words == ["cat", "cot", "dog"]
@@ -61,4 +63,13 @@ test "the built-in list has words of two to four letters, and nearly all are lin
   }
 
   expect lonely < lexicon.words.size / 20
+}
+
+test "the built-in list's links are the model's" {
+  lexicon = Lexicon.built_in()
+  neighbors = model.neighbors(lexicon.words)
+  for id, word in lexicon.words {
+    expect lexicon.links(id).map(link => (lexicon.words[link.to], Int(link.slip)))
+      == neighbors[word]
+  }
 }

@@ -82,3 +82,19 @@ test "a seed keeps its puzzle on a supplied list, and where par has to be lowere
   expect longest.start() == Rung { word: "cold", flock: 8 }
   expect longest.target() == Rung { word: "worm", flock: 0 } and longest.par() == 19
 }
+
+test "on the built-in list too, par is the model's shortest ladder" {
+  set_time_limit(120s)
+  lexicon = Lexicon.built_in()
+  neighbors = model.neighbors(lexicon.words)
+  for (seed, par) in [(3, 4), (4, 2), (5, 7), (6, 12), (1, 1000)] {
+    puzzle = deal(lexicon, seed, par)
+    routes = model.routes(puzzle.rules, neighbors, puzzle.start().word, puzzle.start().flock)
+    expect routes[(puzzle.target().word, puzzle.target().flock)].size == puzzle.par()
+
+    // The obvious ladder is one that the referee allows, so it can really mislead.
+    expect routes.any(
+      (place, words) => place.0 == puzzle.target().word and words.size < puzzle.par()
+    )
+  }
+}

@@ -34,3 +34,24 @@ test "a ladder is found whenever the model has one, and is as short" (seed: Int,
     expect found.map(rungs => rungs.size - 1) == distances.get((word, flock))
   }
 }
+
+test "the whole built-in list is searched before a flock is called impossible" {
+  set_time_limit(120s)
+  var rng = random.new(3)
+  rules = Rules { lexicon: Lexicon.built_in(), room: ducks.deal_room(edit rng) }
+  routes = model.routes(rules, model.neighbors(rules.lexicon.words), "bet", 8)
+  var search = Search.new(rules.lexicon.find("bet") else panic("it's listed"), 8)
+  while search.deepen(rules) {}
+
+  var found = Map<(Text, Int), Int>()
+  for depth, layer in search.layers {
+    for word, flocks in layer {
+      for flock in members(flocks) {
+        expect found.put((rules.lexicon.words[word], flock), depth) is none
+      }
+    }
+  }
+
+  expect found.size == routes.size and routes.size > 50_000
+  for place, words in routes { expect found.get(place) == words.size }
+}
