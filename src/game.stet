@@ -54,6 +54,16 @@ pub fn Game.restart(edit self) {
 
 // Returns every rung that could come next, in alphabetical order.
 pub fn Game.moves(self) -> List<Rung> {
+  claim every rung in result {
+    ladder.is_sound(@puzzle.rules, rung) and ladder.follows(@puzzle.rules, @top(), rung)
+  }
+
+  claim every word in @puzzle.rules.lexicon.words {
+    if ladder.is_allowed(@puzzle.rules, @top(), word) {
+      any rung in result { rung.word == word }
+    }
+  }
+
   rules = @puzzle.rules
   top = @top()
   from = rules.lexicon.find(top.word) else panic("every rung is listed")

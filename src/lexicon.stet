@@ -1,4 +1,6 @@
 // A word list, and which of its words are one slip apart.
+part proofs/lexicon
+
 import ./slips { Slip }
 
 // A word's position in its lexicon.
@@ -11,6 +13,13 @@ pub type Lexicon {
   pub readonly skipped: Size,      // how many entries weren't words
   index: List<(u64, WordId)>,      // every word's fingerprints, in order
 }
+  claim every j in 0..@words.size {
+    every i in 0..j { @words[i] != @words[j] }
+  }
+  claim every j in 0..@index.size {
+    every i in 0..j { @index[i].0 <= @index[j].0 }
+  }
+  claim every id in 0..@words.size { is_indexed(@index, id, @words[id]) }
 
 // Returns the entry in lower case, or none if it has anything but the letters a to z.
 fn word_of(entry: [u8]) -> Text? {
@@ -32,11 +41,27 @@ pub fn Lexicon.parse(contents: [u8]) -> Lexicon {
 
   var index = List<(u64, WordId)>()
   for id, word in words {
-    for fingerprint in fingerprints(word) { index.push((fingerprint, id)) }
+    invariant every done in 0..id { is_indexed(index, done, words[done]) }
+
+    add_to_index(edit index, id, word)
   }
 
   index.sort()
   Lexicon { words, skipped, index }
+}
+
+fn add_to_index(edit index: List<(u64, WordId)>, id: WordId, word: Str) {
+  claim is_indexed(index, id, word)
+  claim index.size >= old index.size and every i in 0..old index.size { index[i] == (old index)[i] }
+
+  found = fingerprints(word)
+  for at, fingerprint in found {
+    invariant index.size == old index.size + at
+    invariant every i in 0..old index.size { index[i] == (old index)[i] }
+    invariant every i in 0..at { index[old index.size + i] == (found[i], id) }
+
+    index.push((fingerprint, id))
+  }
 }
 
 const built_in_words: [u8] = embed "words.txt"
@@ -47,8 +72,15 @@ const hash_base: u64 = 0x9e37_79b9_7f4a_7c15
 
 // A polynomial hash, in which the letter at position i is multiplied by hash_base to the power i.
 fn hash(letters: [u8]) -> u64 {
+  claim result == hash_of(letters)
+
   var total: u64 = 0
-  for letter in reverse letters { total = total *% hash_base +% u64(letter) }
+  for at, letter in reverse letters {
+    invariant total == hash_of(letters[at..])
+
+    total = total *% hash_base +% u64(letter)
+  }
+
   total
 }
 
@@ -56,10 +88,22 @@ fn hash(letters: [u8]) -> u64 {
 // are one edit apart always have one of these in common.
 fn fingerprints(word: [u8]) -> List<u64> {
   require not word.is_empty()
+  claim every fingerprint: u64 {
+    if is_fingerprint(fingerprint, word) { result.has(fingerprint) }
+  }
 
   var shortened = hash(word[1..]), weight: u64 = 1
   var found: List<u64> = [hash(word), shortened]
   for at in 1..word.size {
+    invariant weight == wrapped(weight_at(at - 1))
+    invariant shortened == hash_of(word.without(at - 1))
+    invariant found.has(shortened) and found[0] == hash_of(word)
+    invariant every gap in 0..at {
+      any known in found { known == hash_of(word.without(gap)) }
+    }
+
+    proof gap_moves_when_wrapped(word, at, shortened, weight)
+
     // Moving the gap along changes one letter, so a long word needn't be hashed again.
     shortened = shortened +% (u64(word[at - 1]) -% u64(word[at])) *% weight
     weight = weight *% hash_base
@@ -71,24 +115,71 @@ fn fingerprints(word: [u8]) -> List<u64> {
 
 pub fn Lexicon.find(self, word: Str) -> WordId? {
   claim (result is not none) == @words.has(word)
+  claim if result is some(id) { id < @words.size and @words[id] == word }
 
   @words.find(word)
 }
 
 // Returns the words that are one slip from this one, in alphabetical order.
 pub fn Lexicon.links(self, from: WordId) -> List<Link> {
-  var candidates = List<WordId>()
-  for fingerprint in fingerprints(@words[from]) {
-    first = @index.partition_point(entry => entry.0 < fingerprint)
-    for (other, id) in @index[first..] {
-      if other != fingerprint { break }
-      candidates.push(id)
+  claim every link in result {
+    link.to < @words.size and slips.is_slip(link.slip, @words[from], @words[link.to])
+  }
+
+  // The index misses no word, whatever the list and however its hashes collide.
+  claim every to in 0..@words.size {
+    if slips.is_one_edit(@words[from], @words[to]) {
+      any link in result { link.to == to }
     }
+  }
+
+  candidates = @sharing_a_fingerprint(from)
+  prove every to in 0..@words.size {
+    if slips.is_one_edit(@words[from], @words[to]) { candidates.has(to) }
+  } by {
+    neighbors_share_a_fingerprint(@words[from], @words[to])
+  }
+
+  // Sharing a fingerprint isn't enough: "cat" and "act" both shorten to "at".
+  candidates.filter_map(to => Link { to, slip: try slips.between(@words[from], @words[to]) })
+}
+
+// Returns the words that the index has under any of this one's fingerprints, in order.
+fn Lexicon.sharing_a_fingerprint(self, from: WordId) -> List<WordId> {
+  claim every (fingerprint, id) in @index {
+    if is_fingerprint(fingerprint, @words[from]) { result.has(id) }
+  }
+
+  var candidates = List<WordId>()
+  wanted = fingerprints(@words[from])
+  for at, fingerprint in wanted {
+    invariant every (other, id) in @index {
+      if wanted[..at].has(other) { candidates.has(id) }
+    }
+
+    @look_up(fingerprint, edit candidates)
   }
 
   candidates.sort()
   candidates.dedup()
+  candidates
+}
 
-  // Sharing a fingerprint isn't enough: "cat" and "act" both shorten to "at".
-  candidates.filter_map(to => Link { to, slip: try slips.between(@words[from], @words[to]) })
+// Adds the words that the index has under this fingerprint.
+fn Lexicon.look_up(self, fingerprint: u64, edit found: List<WordId>) {
+  claim every id in old found { found.has(id) }
+  claim every (other, id) in @index {
+    if other == fingerprint { found.has(id) }
+  }
+
+  first = @index.partition_point(entry => entry.0 < fingerprint)
+  for at in first..@index.size {
+    invariant every id in old found { found.has(id) }
+    invariant every i in 0..at {
+      if @index[i].0 == fingerprint { found.has(@index[i].1) }
+    }
+
+    if @index[at].0 != fingerprint { break }
+    found.push(@index[at].1)
+  }
 }
