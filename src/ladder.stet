@@ -27,6 +27,25 @@ pub spec fn is_ladder(rules: Rules, rungs: [Rung]) -> Bool {
     and (every i in 1..rungs.size { follows(rules, rungs[i - 1], rungs[i]) })
 }
 
+// Any list of rungs that a claim may compare a ladder with. It has no limit on its length.
+pub spec data Route { rungs: List<Rung> }
+
+pub spec fn joins(rules: Rules, rungs: [Rung], from: Rung, to: Rung) -> Bool {
+  is_ladder(rules, rungs) and rungs[0] == from and rungs[rungs.size - 1] == to
+}
+
+// Every ladder between these two has at least this many rungs above its start.
+pub spec fn takes_at_least(rules: Rules, from: Rung, to: Rung, height: Int) -> Bool {
+  every other: Route {
+    if joins(rules, other.rungs, from, to) { other.rungs.size > height }
+  }
+}
+
+// No ladder of any length gets from one to the other.
+pub spec fn is_dead_end(rules: Rules, from: Rung, to: Rung) -> Bool {
+  every other: Route { not joins(rules, other.rungs, from, to) }
+}
+
 pub spec fn is_allowed(rules: Rules, from: Rung, word: Str) -> Bool {
   rules.lexicon.words.has(word) and any slip: Slip {
     slips.is_slip(slip, from.word, word)

@@ -126,6 +126,12 @@ pub fn Lexicon.links(self, from: WordId) -> List<Link> {
     link.to < @words.size and slips.is_slip(link.slip, @words[from], @words[link.to])
   }
 
+  claim every link in result {
+    every slip: Slip {
+      if slips.is_slip(slip, @words[from], @words[link.to]) { slip == link.slip }
+    }
+  }
+
   // The index misses no word, whatever the list and however its hashes collide.
   claim every to in 0..@words.size {
     if slips.is_one_edit(@words[from], @words[to]) {

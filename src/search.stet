@@ -1,5 +1,7 @@
 // A breadth-first search over pairs of a word and a flock. It only proposes ladders: the referee
 // climbs each one before a player hears of it.
+part proofs/search
+
 import ./ducks { Flock, Room }
 import ./ladder { Rules, Rung }
 import ./lexicon { WordId }
@@ -8,17 +10,29 @@ import ./slips { Slip }
 // A set of flocks, with a bit for each. A word is then visited once for all of its flocks.
 pub type Flocks = u64
 
+pub type Layer = Map<WordId, Flocks>
+
 pub type Search {
   // Layer n has the flocks with which each word can be reached in n rungs, and no fewer.
-  pub readonly layers: List<Map<WordId, Flocks>>,
-  seen: Map<WordId, Flocks>,
+  pub readonly layers: List<Layer>,
+  seen: Layer,
 }
+  claim @layers.size > 0
+  claim every word: WordId, flock: Flock {
+    holds(@seen, word, flock) == is_within(@layers, @layers.size - 1, word, flock)
+  }
 
 fn only(flock: Flock) -> Flocks { u64(1) << flock }
 
 pub fn members(flocks: Flocks) -> List<Flock> {
+  claim every flock: Flock { result.has(flock) == has_flock(flocks, flock) }
+
   var found = List<Flock>()
   for flock in 0..=ducks.max_room {
+    invariant every other: Flock {
+      found.has(other) == (other < flock and has_flock(flocks, other))
+    }
+
     if flocks & only(flock) != 0 { found.push(flock) }
   }
 
@@ -26,8 +40,16 @@ pub fn members(flocks: Flocks) -> List<Flock> {
 }
 
 fn flocks_after(room: Room, slip: Slip, before: [Flock]) -> Flocks {
+  claim every next: Flock {
+    has_flock(result, next) == any flock in before { room.flock_after(slip, flock) == next }
+  }
+
   var after: Flocks = 0
-  for flock in before {
+  for at, flock in before {
+    invariant every next: Flock {
+      has_flock(after, next) == any i in 0..at { room.flock_after(slip, before[i]) == next }
+    }
+
     if room.flock_after(slip, flock) is some(next) { after |= only(next) }
   }
 
@@ -35,6 +57,8 @@ fn flocks_after(room: Room, slip: Slip, before: [Flock]) -> Flocks {
 }
 
 pub fn Search.new(word: WordId, flock: Flock) -> Search {
+  claim result.layers.size == 1 and holds_only(result.layers[0], word, flock)
+
   start = Map.of_pairs([(word, only(flock))])
   Search { layers: [start], seen: start }
 }
@@ -44,24 +68,89 @@ pub fn Search.depth(self) -> Int { @layers.size - 1 }
 
 // Adds a layer, or returns false if there's nowhere new to go.
 pub fn Search.deepen(edit self, rules: Rules) -> Bool {
-  var layer = Map<WordId, Flocks>()
-  for word, flocks in @layers[@depth()] {
-    before = members(flocks)
-    after = Slip.all.map(slip => flocks_after(rules.room, slip, before))
-    for link in rules.lexicon.links(word) {
-      fresh = after[Int(link.slip)] & ~(@seen.get(link.to) else 0)
-      if fresh == 0 { continue }
-      @seen.get_or_insert(link.to, 0) |= fresh
-      layer.get_or_insert(link.to, 0) |= fresh
-    }
-  }
+  proved require is_explored(rules, @layers, @layers.size - 1)
+  claim is_explored(rules, @layers, old @layers.size)
+  claim @layers.size == old @layers.size + if result { 1 } else { 0 }
+  claim every depth in 0..old @layers.size { identical(@layers[depth], (old @layers)[depth]) }
 
+  layer = next_layer(rules, @layers[@depth()], edit @seen)
   if layer.is_empty() { return false }
   @layers.push(layer)
   true
 }
 
+// Returns all that's one rung from the last layer and hasn't been seen, and marks it as seen.
+fn next_layer(rules: Rules, last: Layer, edit seen: Layer) -> Layer {
+  claim is_split(seen, old seen, result)
+  claim leads_into(rules, last, seen)
+
+  var layer = Layer()
+  for word, flocks in last {
+    invariant is_split(seen, old seen, layer)
+    invariant every from: WordId, before: Flock, to: WordId, after: Flock {
+      if holds(last, from, before)
+          and not _rest.has(from)
+          and is_move(rules, from, before, to, after) {
+        holds(seen, to, after)
+      }
+    }
+
+    visit(rules, word, flocks, edit seen, edit layer)
+  }
+
+  layer
+}
+
+// Takes every slip from this word, with each of these flocks.
+fn visit(rules: Rules, word: WordId, flocks: Flocks, edit seen: Layer, edit layer: Layer) {
+  claim every to: WordId, next: Flock {
+    holds(seen, to, next)
+      == (holds(old seen, to, next) or is_move_from(rules, word, flocks, to, next))
+  }
+
+  claim gains_alike(old seen, seen, old layer, layer)
+
+  before = members(flocks)
+  after = Slip.all.map(slip => flocks_after(rules.room, slip, before))
+  links = rules.lexicon.links(word)
+  prove every slip: Slip { after[Int(slip)] == flocks_after(rules.room, slip, before) }
+  prove every link in links {
+    every next: Flock {
+      has_flock(after[Int(link.slip)], next) == is_move_from(rules, word, flocks, link.to, next)
+    }
+  }
+
+  for at, link in links {
+    invariant every to: WordId, next: Flock {
+      holds(seen, to, next)
+        == (holds(old seen, to, next)
+          or (is_move_from(rules, word, flocks, to, next) and any i in 0..at { links[i].to == to }))
+    }
+
+    invariant gains_alike(old seen, seen, old layer, layer)
+
+    admit(link.to, after[Int(link.slip)], edit seen, edit layer)
+  }
+}
+
+// Adds to the layer those of the word's flocks that haven't been seen, and marks them as seen.
+fn admit(word: WordId, flocks: Flocks, edit seen: Layer, edit layer: Layer) {
+  claim every other: WordId, flock: Flock {
+    holds(seen, other, flock)
+      == (holds(old seen, other, flock) or (other == word and has_flock(flocks, flock)))
+  }
+
+  claim gains_alike(old seen, seen, old layer, layer)
+
+  fresh = flocks & ~(seen.get(word) else 0)
+  if fresh == 0 { return }
+  seen.get_or_insert(word, 0) |= fresh
+  layer.get_or_insert(word, 0) |= fresh
+}
+
 fn Search.reaches(self, depth: Int, word: WordId, flock: Flock) -> Bool {
+  claim result == holds(@layers[depth], word, flock)
+
   @layers[depth].get(word) is some(flocks) and flocks & only(flock) != 0
 }
 
@@ -82,6 +171,7 @@ fn Search.source(self, rules: Rules, depth: Int, word: WordId, flock: Flock) -> 
 // Returns the words to say, to get from the start to this word and flock in the layer at `depth`.
 pub fn Search.words_to(self, rules: Rules, depth: Int, word: WordId, flock: Flock) -> List<Text> {
   require @reaches(depth, word, flock)
+  claim result.size == depth
 
   var words = List<Text>(), place = (word, flock)
   for layer in reverse 1..=depth {
@@ -93,21 +183,33 @@ pub fn Search.words_to(self, rules: Rules, depth: Int, word: WordId, flock: Floc
 }
 
 fn shortest_words(rules: Rules, from: Rung, to: Rung) -> List<Text>? {
+  claim if result is some(words) { ladder.takes_at_least(rules, from, to, words.size) }
+  claim if result is none { ladder.is_dead_end(rules, from, to) }
+
   target = try rules.lexicon.find(to.word)
-  var search = Search.new(try rules.lexicon.find(from.word), from.flock)
+  start = try rules.lexicon.find(from.word)
+  var search = Search.new(start, from.flock)
   while not search.reaches(search.depth(), target, to.flock) {
-    if not search.deepen(rules) { return none }
+    invariant holds_only(search.layers[0], start, from.flock)
+    invariant is_explored(rules, search.layers, search.depth())
+    invariant not is_within(search.layers, search.depth() - 1, target, to.flock)
+
+    if not search.deepen(rules) {
+      proof unreached_is_dead_end(rules, search.layers, from, to)
+      return none
+    }
   }
 
+  proof unreached_is_further(rules, search.layers, from, to, search.depth())
   search.words_to(rules, search.depth(), target, to.flock)
 }
 
 // Returns a shortest ladder between the rungs, including both, or none if there isn't one.
 pub fn shortest_ladder(rules: Rules, from: Rung, to: Rung) -> List<Rung>? {
   proved require ladder.is_sound(rules, from)
-  claim if result is some(rungs) {
-    ladder.is_ladder(rules, rungs) and rungs[0] == from and rungs[rungs.size - 1] == to
-  }
+  claim if result is some(rungs) { ladder.joins(rules, rungs, from, to) }
+  claim if result is some(rungs) { ladder.takes_at_least(rules, from, to, rungs.size - 1) }
+  claim if result is none { ladder.is_dead_end(rules, from, to) }
 
   words = try shortest_words(rules, from, to)
   rungs = rules.climb(from, words) catch _ { panic("the search only takes allowed steps") }

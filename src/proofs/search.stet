@@ -1,0 +1,119 @@
+// Why the search misses no ladder, and so finds a shortest one.
+part of search
+
+pub spec fn has_flock(flocks: Flocks, flock: Flock) -> Bool { flocks & (u64(1) << flock) != 0 }
+
+pub spec fn holds(layer: Layer, word: WordId, flock: Flock) -> Bool {
+  layer.get(word) is some(flocks) and has_flock(flocks, flock)
+}
+
+pub spec fn holds_only(layer: Layer, word: WordId, flock: Flock) -> Bool {
+  holds(layer, word, flock) and every other: WordId, count: Flock {
+    if holds(layer, other, count) { other == word and count == flock }
+  }
+}
+
+// One of the layers up to this depth has the word with this flock.
+pub spec fn is_within(layers: [Layer], depth: Int, word: WordId, flock: Flock) -> Bool {
+  any at in 0..layers.size { at <= depth and holds(layers[at], word, flock) }
+}
+
+// The referee allows this rung. It's `ladder.follows`, for words that are given by their ids.
+pub spec fn is_move(rules: Rules, from: WordId, before: Flock, to: WordId, after: Flock) -> Bool {
+  words = rules.lexicon.words
+  from < words.size and to < words.size and after <= rules.room.capacity and any slip: Slip {
+    slips.is_slip(slip, words[from], words[to])
+      and after == rules.room.effect(slip).applied_to(before)
+  }
+}
+
+spec fn is_move_from(rules: Rules, from: WordId, flocks: Flocks, to: WordId, after: Flock) -> Bool {
+  any before: Flock {
+    has_flock(flocks, before) and is_move(rules, from, before, to, after)
+  }
+}
+
+// `whole` has what the two parts have, and they have nothing in common.
+spec fn is_split(whole: Layer, first: Layer, second: Layer) -> Bool {
+  every word: WordId, flock: Flock {
+    holds(whole, word, flock) == (holds(first, word, flock) or holds(second, word, flock))
+      and not (holds(first, word, flock) and holds(second, word, flock))
+  }
+}
+
+// The layer has gained just what has newly been seen.
+spec fn gains_alike(was_seen: Layer, seen: Layer, was_layer: Layer, layer: Layer) -> Bool {
+  every word: WordId, flock: Flock {
+    is_new = holds(seen, word, flock) and not holds(was_seen, word, flock)
+    holds(layer, word, flock) == (holds(was_layer, word, flock) or is_new)
+  }
+}
+
+// Every move from the layer ends in `seen`.
+spec fn leads_into(rules: Rules, layer: Layer, seen: Layer) -> Bool {
+  every from: WordId, before: Flock, to: WordId, after: Flock {
+    if holds(layer, from, before) and is_move(rules, from, before, to, after) {
+      holds(seen, to, after)
+    }
+  }
+}
+
+// Every move from one of the first `count` layers ends no later than the next.
+pub spec fn is_explored(rules: Rules, layers: [Layer], count: Int) -> Bool {
+  count <= layers.size and every depth in 0..count {
+    every from: WordId, before: Flock, to: WordId, after: Flock {
+      if holds(layers[depth], from, before) and is_move(rules, from, before, to, after) {
+        is_within(layers, depth + 1, to, after)
+      }
+    }
+  }
+}
+
+pub spec fn is_rung_within(rules: Rules, layers: [Layer], depth: Int, rung: Rung) -> Bool {
+  rules.lexicon.words.find(rung.word) is some(word)
+    and is_within(layers, depth, WordId(word), rung.flock)
+}
+
+// A ladder can't outrun the search: its nth rung is in one of the layers up to n.
+proof fn keeps_up(rules: Rules, layers: [Layer], count: Int, rungs: [Rung], at: Int) {
+  require is_explored(rules, layers, count) and ladder.is_ladder(rules, rungs)
+  require is_rung_within(rules, layers, 0, rungs[0])
+  require 0 <= at < rungs.size and (at <= count or count == layers.size)
+  claim is_rung_within(rules, layers, at, rungs[at])
+
+  if at > 0 {
+    keeps_up(rules, layers, count, rungs, at - 1)
+    from = WordId(rules.lexicon.words.find(rungs[at - 1].word) else 0)
+    to = WordId(rules.lexicon.words.find(rungs[at].word) else 0)
+    prove ladder.follows(rules, rungs[at - 1], rungs[at])
+    prove is_move(rules, from, rungs[at - 1].flock, to, rungs[at].flock)
+  }
+}
+
+pub proof fn unreached_is_further(rules: Rules, layers: [Layer], from: Rung, to: Rung, depth: Int) {
+  require is_explored(rules, layers, layers.size - 1) and depth <= layers.size
+  require is_rung_within(rules, layers, 0, from)
+    and not is_rung_within(rules, layers, depth - 1, to)
+  claim ladder.takes_at_least(rules, from, to, depth)
+
+  prove every other: ladder.Route {
+    if ladder.joins(rules, other.rungs, from, to) { other.rungs.size > depth }
+  } by {
+    if other.rungs.size <= depth {
+      keeps_up(rules, layers, layers.size - 1, other.rungs, other.rungs.size - 1)
+    }
+  }
+}
+
+proof fn unreached_is_dead_end(rules: Rules, layers: [Layer], from: Rung, to: Rung) {
+  require is_explored(rules, layers, layers.size)
+  require is_rung_within(rules, layers, 0, from)
+    and not is_rung_within(rules, layers, layers.size, to)
+  claim ladder.is_dead_end(rules, from, to)
+
+  prove every other: ladder.Route { not ladder.joins(rules, other.rungs, from, to) } by {
+    if ladder.joins(rules, other.rungs, from, to) {
+      keeps_up(rules, layers, layers.size, other.rungs, other.rungs.size - 1)
+    }
+  }
+}
