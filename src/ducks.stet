@@ -39,15 +39,19 @@ pub fn Room.flock_after(self, slip: Slip, flock: Flock) -> Flock? {
   if 0 <= count <= @capacity { count } else { none }
 }
 
-// Deals one doubling, three additions and three removals, all of them different.
+// The room holds 18 to 30, and has one doubling, three additions and three removals, all different.
+pub spec fn is_fair(room: Room) -> Bool {
+  18 <= room.capacity <= 30
+    and room.effects.count(effect => effect is :double) == 1
+    and room.effects.count(effect => effect is :add(_)) == 3
+    and room.effects.count(effect => effect is :remove(_)) == 3
+    and every j in 0..7 {
+      every i in 0..j { room.effects[i] != room.effects[j] }
+    }
+}
+
 pub fn deal_room(edit rng: random.Rng) -> Room {
-  claim 18 <= result.capacity <= 30
-  claim result.effects.count(effect => effect is :double) == 1
-  claim result.effects.count(effect => effect is :add(_)) == 3
-  claim result.effects.count(effect => effect is :remove(_)) == 3
-  claim every j in 0..7 {
-    every i in 0..j { result.effects[i] != result.effects[j] }
-  }
+  claim is_fair(result)
 
   amounts: [Amount; 5] = [1, 2, 3, 4, 5]
   added = rng.sample(amounts, 3)

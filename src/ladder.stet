@@ -46,6 +46,17 @@ pub spec fn is_dead_end(rules: Rules, from: Rung, to: Rung) -> Bool {
   every other: Route { not joins(rules, other.rungs, from, to) }
 }
 
+// Saying these words, one after another, is allowed and gets from one rung to the other.
+pub spec fn leads(rules: Rules, from: Rung, words: [Text], to: Rung) -> Bool {
+  if words.size == 0 { return from == to }
+  any next: Rung {
+    next.word == words[0]
+      and is_sound(rules, next)
+      and follows(rules, from, next)
+      and leads(rules, next, words[1..], to)
+  }
+}
+
 pub spec fn is_allowed(rules: Rules, from: Rung, word: Str) -> Bool {
   rules.lexicon.words.has(word) and any slip: Slip {
     slips.is_slip(slip, from.word, word)
@@ -58,6 +69,13 @@ pub fn Rules.step(self, from: Rung, word: Str) -> Rung {
   claim succeeds == is_allowed(self, from, word)
   claim if succeeds {
     result.word == word and is_sound(self, result) and follows(self, from, result)
+  }
+
+  // No other flock would have kept the rules.
+  claim every next: Rung {
+    if next.word == word and is_sound(self, next) and follows(self, from, next) {
+      succeeds and result == next
+    }
   }
 
   if @lexicon.find(word) is none { fail Refusal.unlisted }
@@ -80,8 +98,18 @@ pub fn Rules.climb(self, start: Rung, words: [Text]) -> List<Rung> {
     every i in 0..words.size { result[i + 1].word == words[i] }
   }
 
+  claim every end: Rung {
+    if leads(self, start, words, end) { succeeds and result[words.size] == end }
+  }
+
   var rungs: List<Rung> = [start]
-  for at, word in words { rungs.push(@step(rungs[at], word)) }
+  for at, word in words {
+    invariant every end: Rung {
+      if leads(self, start, words, end) { leads(self, rungs[at], words[at..], end) }
+    }
+
+    rungs.push(@step(rungs[at], word))
+  }
 
   rungs
 }

@@ -15,6 +15,13 @@ pub type Puzzle {
   claim @solution.size >= 2 and ladder.is_ladder(@rules, @solution)
   // No game is won before it begins.
   claim @solution[0].word != @solution[@solution.size - 1].word
+  // Par can't be beaten.
+  claim ladder.takes_at_least(
+    @rules,
+    @solution[0],
+    @solution[@solution.size - 1],
+    @solution.size - 1,
+  )
 
 // No two of the list's words are one edit apart.
 pub data NoLadder {}
@@ -23,10 +30,22 @@ pub fn Puzzle.start(self) -> Rung { @solution[0] }
 pub fn Puzzle.target(self) -> Rung { @solution[@solution.size - 1] }
 pub fn Puzzle.par(self) -> Int { @solution.size - 1 }
 
+// These words are a shortest ladder from the start to some other word.
+spec fn is_par(rules: Rules, start: Rung, words: [Text]) -> Bool {
+  any target: Rung {
+    target.word != start.word
+      and ladder.leads(rules, start, words, target)
+      and ladder.takes_at_least(rules, start, target, words.size)
+  }
+}
+
 // Makes the puzzle that these words solve. Fails if the referee refuses one of them.
 pub fn Puzzle.new(take rules: Rules, start: Rung, words: [Text]) -> Puzzle {
   require words.last() is some(charm) and charm != start.word
   require rules.lexicon.find(start.word) is not none and start.flock <= rules.room.capacity
+  proved require is_par(rules, start, words)
+  claim succeeds and identical(result.rules, rules)
+  claim succeeds and result.start() == start and result.par() == words.size
 
   solution = rules.climb(start, words)
   Puzzle { rules, solution }
@@ -41,12 +60,28 @@ fn Draft.rank(self) -> (Int, Bool) { (@words.size, @is_tricky) }
 // Picks a target as far from the start as the search got. It's never the starting word, since the
 // charm has been mispronounced. Returns none if the search reached no other.
 fn draft(rules: Rules, start: Rung, explored: Search, edit rng: random.Rng) -> Draft? {
+  proved require any word: WordId {
+    word < rules.lexicon.words.size
+      and rules.lexicon.words[word] == start.word
+      and search.holds_only(explored.layers[0], word, start.flock)
+  }
+
+  proved require search.is_explored(rules, explored.layers, explored.depth())
+  claim if result is some(found) {
+    found.start == start
+      and is_par(rules, start, found.words)
+      and found.words.size <= explored.depth()
+  }
+
   for depth, layer in reverse explored.layers {
     others = layer.keys().filter(word => rules.lexicon.words[word] != start.word)
     tricky = others.filter(word => explored.layers[..depth].any(earlier => earlier.has(word)))
     word = rng.choice(if tricky.is_empty() { others } else { tricky }) else continue
     flock = rng.choice(search.members(layer[word])) else panic("a layer's words have flocks")
     words = explored.words_to(rules, depth, word, flock)
+    spec target = search.rung_at(rules, word, flock)
+    proof search.unreached_is_further(rules, explored.layers, start, target, depth)
+    prove target.word != start.word and ladder.leads(rules, start, words, target)
     return Draft { start, words, is_tricky: not tricky.is_empty() }
   }
 
@@ -57,16 +92,22 @@ fn draft(rules: Rules, start: Rung, explored: Search, edit rng: random.Rng) -> D
 // visiting this many words.
 const patience = 200_000
 
+spec fn is_fit(rules: Rules, flock: Flock, par: Par, found: Draft) -> Bool {
+  is_par(rules, found.start, found.words) and found.start.flock == flock and found.words.size <= par
+}
+
 fn best_draft(rules: Rules, flock: Flock, par: Par, edit rng: random.Rng) -> Draft? {
+  claim if result is some(found) { is_fit(rules, flock, par, found) }
+
   var starts = List<WordId>()
   for word in 0..rules.lexicon.words.size { starts.push(word) }
   rng.shuffle(edit starts)
 
   var best: Draft? = none, visited = 0
   for word in starts {
-    var explored = Search.new(word, flock)
-    while explored.depth() < par and explored.deepen(rules) {}
+    invariant if best is some(held) { is_fit(rules, flock, par, held) }
 
+    explored = Search.up_to(rules, word, flock, par)
     start = Rung { word: rules.lexicon.words[word], flock }
     found = draft(rules, start, explored, edit rng) else continue
 
@@ -83,6 +124,14 @@ fn best_draft(rules: Rules, flock: Flock, par: Par, edit rng: random.Rng) -> Dra
 
 // The puzzle's par is lower than the wanted one if no ladder that long turns up.
 pub fn deal(take lexicon: Lexicon, seed: Int, par: Par) -> Puzzle {
+  claim if succeeds {
+    identical(result.rules.lexicon, lexicon) and result.par() <= par
+  }
+
+  claim if succeeds {
+    ducks.is_fair(result.rules.room) and 5 <= result.start().flock <= 9
+  }
+
   var rng = random.new(seed)
   rules = Rules { lexicon, room: ducks.deal_room(edit rng) }
   flock = ducks.deal_flock(edit rng)

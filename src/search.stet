@@ -21,6 +21,11 @@ pub type Search {
   claim every word: WordId, flock: Flock {
     holds(@seen, word, flock) == is_within(@layers, @layers.size - 1, word, flock)
   }
+  claim every depth in 0..@layers.size {
+    every word: WordId, flock: Flock {
+      if holds(@layers[depth], word, flock) { not is_within(@layers, depth - 1, word, flock) }
+    }
+  }
 
 fn only(flock: Flock) -> Flocks { u64(1) << flock }
 
@@ -77,6 +82,22 @@ pub fn Search.deepen(edit self, rules: Rules) -> Bool {
   if layer.is_empty() { return false }
   @layers.push(layer)
   true
+}
+
+// Searches from this word and flock to this depth, or until there's nowhere new to go.
+pub fn Search.up_to(rules: Rules, word: WordId, flock: Flock, depth: Int) -> Search {
+  claim holds_only(result.layers[0], word, flock) and result.depth() <= max(depth, 0)
+  claim is_explored(rules, result.layers, result.depth())
+
+  var search = Search.new(word, flock)
+  while search.depth() < depth {
+    invariant holds_only(search.layers[0], word, flock) and search.depth() <= max(depth, 0)
+    invariant is_explored(rules, search.layers, search.depth())
+
+    if not search.deepen(rules) { break }
+  }
+
+  search
 }
 
 // Returns all that's one rung from the last layer and hasn't been seen, and marks it as seen.
@@ -156,6 +177,9 @@ fn Search.reaches(self, depth: Int, word: WordId, flock: Flock) -> Bool {
 
 // Returns a word and a flock in the layer before `depth` that lead to these.
 fn Search.source(self, rules: Rules, depth: Int, word: WordId, flock: Flock) -> (WordId, Flock) {
+  claim holds(@layers[depth - 1], result.0, result.1)
+  claim is_move(rules, result.0, result.1, word, flock)
+
   for link in rules.lexicon.links(word) {
     flocks = @layers[depth - 1].get(link.to) else continue
     slip = slips.between(rules.lexicon.words[link.to], rules.lexicon.words[word])
@@ -172,17 +196,32 @@ fn Search.source(self, rules: Rules, depth: Int, word: WordId, flock: Flock) -> 
 pub fn Search.words_to(self, rules: Rules, depth: Int, word: WordId, flock: Flock) -> List<Text> {
   require @reaches(depth, word, flock)
   claim result.size == depth
+  spec target = rung_at(rules, word, flock)
+  claim every start: WordId, count: Flock {
+    if holds_only(@layers[0], start, count) {
+      ladder.leads(rules, rung_at(rules, start, count), result, target)
+    }
+  }
 
   var words = List<Text>(), place = (word, flock)
-  for layer in reverse 1..=depth {
+  for layer in reverse 0..depth {
+    invariant words.size == depth - layer and holds(@layers[layer], place.0, place.1)
+    invariant ladder.leads(rules, rung_at(rules, place.0, place.1), words.reversed(), target)
+
+    spec later = words.reversed()
+    spec next = rung_at(rules, place.0, place.1)
     words.push(rules.lexicon.words[place.0])
-    place = @source(rules, layer, place.0, place.1)
+    place = @source(rules, layer + 1, place.0, place.1)
+    prove words.reversed()[0] == next.word and words.reversed()[1..] == later
+    prove ladder.is_sound(rules, next)
+      and ladder.follows(rules, rung_at(rules, place.0, place.1), next)
   }
 
   words.reversed()
 }
 
 fn shortest_words(rules: Rules, from: Rung, to: Rung) -> List<Text>? {
+  claim if result is some(words) { ladder.leads(rules, from, words, to) }
   claim if result is some(words) { ladder.takes_at_least(rules, from, to, words.size) }
   claim if result is none { ladder.is_dead_end(rules, from, to) }
 

@@ -27,6 +27,10 @@ pub spec fn is_move(rules: Rules, from: WordId, before: Flock, to: WordId, after
   }
 }
 
+pub spec fn rung_at(rules: Rules, word: WordId, flock: Flock) -> Rung {
+  Rung { word: rules.lexicon.words.get(word) else "", flock }
+}
+
 spec fn is_move_from(rules: Rules, from: WordId, flocks: Flocks, to: WordId, after: Flock) -> Bool {
   any before: Flock {
     has_flock(flocks, before) and is_move(rules, from, before, to, after)
