@@ -23,6 +23,10 @@ pub fn Game.is_won(self) -> Bool {
   spec target = @puzzle.solution[@puzzle.solution.size - 1]
   claim result == (top.word == target.word and top.flock == target.flock)
 
+  // Nobody wins in fewer rungs than par.
+  claim if result { @rungs.size >= @puzzle.solution.size }
+
+  proof ladder.ladder_counts(@puzzle.rules, @rungs, @puzzle.par())
   @top() == @puzzle.target()
 }
 
@@ -91,15 +95,29 @@ pub fn Game.hint(self) -> Hint {
   claim result.route[0] == @rungs[@rungs.size - 1 - result.undo]
   claim result.route[result.route.size - 1] == @puzzle.target()
 
+  // There's no shorter way from there, and no way at all from a rung that it takes back.
+  claim ladder.takes_at_least(
+    @puzzle.rules,
+    result.route[0],
+    @puzzle.target(),
+    result.route.size - 1,
+  )
+  claim every height in @rungs.size - result.undo..@rungs.size {
+    ladder.is_dead_end(@puzzle.rules, @rungs[height], @puzzle.target())
+  }
+
   if @route_from(@height()) is some(route) { return Hint { undo: 0, route } }
 
   // Every rung above a dead end is one too, so bisect for the highest that isn't.
+  proof ladder.ladder_counts(@puzzle.rules, @puzzle.solution, 0)
   var live: Size = 0, dead = @height(), route = @puzzle.solution
   while dead - live > 1 {
-    invariant live <= dead < @rungs.size and ladder.is_ladder(@puzzle.rules, route)
+    invariant live < dead < @rungs.size and ladder.is_ladder(@puzzle.rules, route)
 
     // The route in hand always leads from the highest rung that is known to be live.
     invariant route[0] == @rungs[live] and route[route.size - 1] == @puzzle.target()
+    invariant ladder.takes_at_least(@puzzle.rules, route[0], @puzzle.target(), route.size - 1)
+    invariant ladder.is_dead_end(@puzzle.rules, @rungs[dead], @puzzle.target())
 
     middle = (live + dead) / 2
     if @route_from(middle) is some(found) {
@@ -110,5 +128,6 @@ pub fn Game.hint(self) -> Hint {
     }
   }
 
+  proof ladder.dead_ends_stay_dead(@puzzle.rules, @rungs, @puzzle.target(), dead)
   Hint { undo: @height() - live, route }
 }

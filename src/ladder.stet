@@ -113,3 +113,30 @@ pub fn Rules.climb(self, start: Rung, words: [Text]) -> List<Rung> {
 
   rungs
 }
+
+// If a rung of a ladder is a dead end, so is every rung above it.
+pub proof fn dead_ends_stay_dead(rules: Rules, rungs: [Rung], target: Rung, dead: Int) {
+  require is_ladder(rules, rungs) and 0 <= dead < rungs.size
+  require is_dead_end(rules, rungs[dead], target)
+  claim every above in dead..rungs.size { is_dead_end(rules, rungs[above], target) }
+  decreases rungs.size - dead
+
+  if dead + 1 < rungs.size {
+    prove every onward: Route { not joins(rules, onward.rungs, rungs[dead + 1], target) } by {
+      longer = Route { rungs: [rungs[dead]] + onward.rungs }
+      prove not joins(rules, longer.rungs, rungs[dead], target)
+    }
+
+    dead_ends_stay_dead(rules, rungs, target, dead + 1)
+  }
+}
+
+// A ladder is one of those that `is_dead_end` and `takes_at_least` speak of.
+pub proof fn ladder_counts(rules: Rules, rungs: [Rung], height: Int) {
+  require is_ladder(rules, rungs)
+  claim not is_dead_end(rules, rungs[0], rungs[rungs.size - 1])
+  claim if takes_at_least(rules, rungs[0], rungs[rungs.size - 1], height) { rungs.size > height }
+
+  route = Route { rungs }
+  prove joins(rules, route.rungs, rungs[0], rungs[rungs.size - 1])
+}
