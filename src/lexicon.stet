@@ -21,18 +21,65 @@ pub type Lexicon {
   }
   claim every id in 0..@words.size { is_indexed(@index, id, @words[id]) }
 
+spec fn is_all_letters(entry: [u8]) -> Bool {
+  every byte in entry { byte is 'a'..='z' | 'A'..='Z' }
+}
+
+// The word is this entry in lower case, and has only the letters a to z.
+spec fn spells(entry: [u8], word: [u8]) -> Bool {
+  word.size == entry.size and every i in 0..word.size {
+    word[i] is 'a'..='z' and (entry[i] == word[i] or entry[i] == word[i] - ('a' - 'A'))
+  }
+}
+
 // Returns the entry in lower case, or none if it has anything but the letters a to z.
 fn word_of(entry: [u8]) -> Text? {
+  claim (result is not none) == is_all_letters(entry)
+  claim if result is some(word) { spells(entry, word) }
+
   if not entry.all(byte => byte.is_letter()) { return none }
   entry.lower_ascii().into_text()
 }
 
 const byte_order_mark: [u8; 3] = [0xef, 0xbb, 0xbf]
 
+// The runs of bytes between whitespace, after any byte order mark.
+spec fn entries_of(contents: [u8]) -> [[u8]] {
+  (if contents.starts_with([0xef, 0xbb, 0xbf]) { contents[3..] } else { contents }).word_list()
+}
+
 // Reads words that are separated by whitespace.
 pub fn Lexicon.parse(contents: [u8]) -> Lexicon {
+  spec entries = entries_of(contents)
+  claim every word in result.words {
+    any entry in entries { spells(entry, word) }
+  }
+
+  claim every entry in entries {
+    if is_all_letters(entry) {
+      any word in result.words { spells(entry, word) }
+    }
+  }
+
+  claim result.skipped == entries.count(entry => not is_all_letters(entry))
+
   var words = List<Text>(), skipped: Size = 0
+  spec var done = 0
   for entry in (contents.strip_prefix(byte_order_mark) else contents).words() {
+    invariant 0 <= done <= entries.size and _rest.remaining() == entries[done..]
+    invariant every word in words {
+      any i in 0..done { spells(entries[i], word) }
+    }
+
+    invariant every i in 0..done {
+      if is_all_letters(entries[i]) {
+        any word in words { spells(entries[i], word) }
+      }
+    }
+
+    invariant skipped == entries[..done].count(each => not is_all_letters(each))
+
+    spec done += 1
     if word_of(entry) is some(word) { words.push(word) } else { skipped += 1 }
   }
 
@@ -41,7 +88,7 @@ pub fn Lexicon.parse(contents: [u8]) -> Lexicon {
 
   var index = List<(u64, WordId)>()
   for id, word in words {
-    invariant every done in 0..id { is_indexed(index, done, words[done]) }
+    invariant every earlier in 0..id { is_indexed(index, earlier, words[earlier]) }
 
     add_to_index(edit index, id, word)
   }
