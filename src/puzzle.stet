@@ -1,10 +1,13 @@
 // Deals a puzzle from a seed. The target is picked from what a search has reached, so it can be
 // won.
+part proofs/puzzle
+
 import random
 import ./ducks { Flock }
 import ./ladder { Rules, Rung }
 import ./lexicon { Lexicon, WordId }
 import ./search { Search }
+import ./slips { Slip }
 
 pub type Par = Int where it >= 1, "must be at least 1"
 
@@ -73,7 +76,11 @@ fn draft(rules: Rules, start: Rung, explored: Search, edit rng: random.Rng) -> D
       and found.words.size <= explored.depth()
   }
 
+  claim if result is none { stays_on(rules, explored.layers, start.word, 0) }
+
   for depth, layer in reverse explored.layers {
+    invariant stays_on(rules, explored.layers, start.word, depth)
+
     others = layer.keys().filter(word => rules.lexicon.words[word] != start.word)
     tricky = others.filter(word => explored.layers[..depth].any(earlier => earlier.has(word)))
     word = rng.choice(if tricky.is_empty() { others } else { tricky }) else continue
@@ -92,24 +99,49 @@ fn draft(rules: Rules, start: Rung, explored: Search, edit rng: random.Rng) -> D
 // visiting this many words.
 const patience = 200_000
 
+// No word in the list is one edit from this one.
+spec fn is_lonely(lexicon: Lexicon, word: Int) -> Bool {
+  0 <= word < lexicon.words.size
+    and every other in lexicon.words { not slips.is_one_edit(lexicon.words[word], other) }
+}
+
+// The draft starts with this flock, and its words are a par that's no more than the wanted one.
 spec fn is_fit(rules: Rules, flock: Flock, par: Par, found: Draft) -> Bool {
   is_par(rules, found.start, found.words) and found.start.flock == flock and found.words.size <= par
 }
 
 fn best_draft(rules: Rules, flock: Flock, par: Par, edit rng: random.Rng) -> Draft? {
+  proved require every slip: Slip { rules.room.flock_after(slip, flock) is not none }
   claim if result is some(found) { is_fit(rules, flock, par, found) }
+  claim if result is none {
+    every word in 0..rules.lexicon.words.size { is_lonely(rules.lexicon, word) }
+  }
 
   var starts = List<WordId>()
-  for word in 0..rules.lexicon.words.size { starts.push(word) }
+  for word in 0..rules.lexicon.words.size {
+    invariant starts.size == word and every earlier in 0..word { starts[earlier] == earlier }
+
+    starts.push(word)
+  }
+
+  spec in_order = starts
   rng.shuffle(edit starts)
+  prove every word in 0..rules.lexicon.words.size { starts.has(in_order[word]) }
 
   var best: Draft? = none, visited = 0
-  for word in starts {
+  for at, word in starts {
+    invariant if best is none {
+      every tried in starts[..at] { is_lonely(rules.lexicon, tried) }
+    }
+
     invariant if best is some(held) { is_fit(rules, flock, par, held) }
 
     explored = Search.up_to(rules, word, flock, par)
     start = Rung { word: rules.lexicon.words[word], flock }
-    found = draft(rules, start, explored, edit rng) else continue
+    found = draft(rules, start, explored, edit rng) else {
+      proof stuck_word_is_lonely(rules, explored.layers, word, flock)
+      continue
+    }
 
     // With one rung, there's no shorter way to be misled by.
     if found.rank() == (par, par > 1) { return found }
@@ -124,6 +156,11 @@ fn best_draft(rules: Rules, flock: Flock, par: Par, edit rng: random.Rng) -> Dra
 
 // The puzzle's par is lower than the wanted one if no ladder that long turns up.
 pub fn deal(take lexicon: Lexicon, seed: Int, par: Par) -> Puzzle {
+  // A list is refused only if no puzzle could be made from it.
+  claim if fails {
+    every word in 0..lexicon.words.size { is_lonely(lexicon, word) }
+  }
+
   claim if succeeds {
     identical(result.rules.lexicon, lexicon) and result.par() <= par
   }

@@ -88,6 +88,7 @@ pub fn Search.deepen(edit self, rules: Rules) -> Bool {
 pub fn Search.up_to(rules: Rules, word: WordId, flock: Flock, depth: Int) -> Search {
   claim holds_only(result.layers[0], word, flock) and result.depth() <= max(depth, 0)
   claim is_explored(rules, result.layers, result.depth())
+  claim if depth > 0 { is_explored(rules, result.layers, 1) }
 
   var search = Search.new(word, flock)
   while search.depth() < depth {
