@@ -13,6 +13,32 @@ test "par is the model's shortest ladder" (seed: Int, left_out: u16, par: SmallP
   expect 1 <= puzzle.par() <= par and start.word != target.word
 }
 
+// Returns the rungs to each place that could be a target, and whether its word is nearer than that.
+fn model_puzzles(rules: Rules, start: Str, flock: Int) -> Map<(Text, Int), (Int, Bool)> {
+  distances = model.distances(rules, start, flock)
+  Map.of_pairs(distances.filter_map((place, rungs) => {
+    if place.0 == start { return none }
+    (place, (rungs, distances.any((other, fewer) => other.0 == place.0 and fewer < rungs)))
+  }))
+}
+
+test "a deal is as long as the list allows, and then tricky if it can be" (
+  seed: Int,
+  left_out: u16,
+  par: SmallPar,
+) {
+  puzzle = deal(Lexicon.parse("cot {words_from_pool(left_out)}"), seed, par)
+  start = puzzle.start()
+  dealt = model_puzzles(puzzle.rules, start.word, start.flock)[
+    (puzzle.target().word, puzzle.target().flock)
+  ]
+  for word in puzzle.rules.lexicon.words {
+    for _, other in model_puzzles(puzzle.rules, word, start.flock) {
+      expect other.0 > par or other <= dealt
+    }
+  }
+}
+
 // Returns true if there's a ladder of fewer rungs than this to the word, ignoring the ducks.
 fn is_nearer_than(lexicon: Lexicon, from: Str, to: Str, rungs: Int) -> Bool {
   var reached = Set.of([lexicon.find(from) else panic("the start is listed")])

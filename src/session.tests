@@ -94,3 +94,45 @@ test "any line gets an answer that's safe to print" (line: List<u8>) {
   answer = session.answer(line)
   expect not answer.is_empty() and answer.bytes.all(byte => byte == '\n' or byte >= ' ')
 }
+
+test "/help lists every command" {
+  expect after(["/help"]) == """
+    Type a word that's one letter from the last, or one of these:
+      /moves    list the words that you can say next
+      /hint     ask for the next rung toward both the charm and the flock
+      /undo     take back the last rung
+      /restart  go back to the first word
+      /ladder   show your ladder so far
+      /rules    show what each slip does
+      /solve    give up, and see par's ladder
+      /help     show this list
+      /quit     leave the ducks to it
+    """
+}
+
+test "undone rungs don't count against par, but hints are remembered" {
+  expect after(["bat", "/hint", "/restart", "/hint", "hat", "/undo", "dog", "coat", "cot"]) == """
+    Dropping a vowel sends 5 ducks away. Wet footprints lead to the door.
+    COT with 2 ducks! The charm takes hold, just as your master opens the door.
+    Your ladder: CAT 5 > COAT 7 > COT 2
+    That's par, in 2 rungs.
+    The eldest duck wants credit for 2 hints.
+    """
+}
+
+test "only the winning rung is told that the charm takes hold" {
+  for lines in [["at"], ["cot"], ["coat"], ["/solve"], ["/quit"]] {
+    expect not after(lines).contains("takes hold")
+  }
+}
+
+test "a dead end's hint counts the rungs back, and the rungs on from there" {
+  rules = fixtures.small_rules("bat cat hat hit")
+  puzzle = Puzzle.new(rules, Rung { word: "cat", flock: 1 }, ["hat", "hit"])
+  var session = Session.new(Game.new(puzzle))
+  for word in ["bat", "hat", "cat"] { _ = session.answer(word) }
+  expect session.answer("/hint") == """
+    The eldest duck sighs: "This is a dead end. Undo 3 rungs, to CAT with 1 duck.
+    Then say HAT, for 2 ducks. You can finish in 2 rungs from there."
+    """
+}
