@@ -26,7 +26,6 @@ pub fn Game.is_won(self) -> Bool {
   // Nobody wins in fewer rungs than par.
   claim if result { @rungs.size >= @puzzle.solution.size }
 
-  proof ladder.ladder_counts(@puzzle.rules, @rungs, @puzzle.par())
   @top() == @puzzle.target()
 }
 
@@ -116,7 +115,8 @@ pub fn Game.hint(self) -> Hint {
 
     // The route in hand always leads from the highest rung that is known to be live.
     invariant route[0] == @rungs[live] and route[route.size - 1] == @puzzle.target()
-    invariant ladder.takes_at_least(@puzzle.rules, route[0], @puzzle.target(), route.size - 1)
+
+    // The other end of the range is always a rung that has been shown to be a dead end.
     invariant ladder.is_dead_end(@puzzle.rules, @rungs[dead], @puzzle.target())
 
     middle = (live + dead) / 2

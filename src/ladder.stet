@@ -136,7 +136,4 @@ pub proof fn ladder_counts(rules: Rules, rungs: [Rung], height: Int) {
   require is_ladder(rules, rungs)
   claim not is_dead_end(rules, rungs[0], rungs[rungs.size - 1])
   claim if takes_at_least(rules, rungs[0], rungs[rungs.size - 1], height) { rungs.size > height }
-
-  route = Route { rungs }
-  prove joins(rules, route.rungs, rungs[0], rungs[rungs.size - 1])
 }

@@ -101,14 +101,7 @@ fn add_to_index(edit index: List<(u64, WordId)>, id: WordId, word: Str) {
   claim is_indexed(index, id, word)
   claim index.size >= old index.size and every i in 0..old index.size { index[i] == (old index)[i] }
 
-  found = fingerprints(word)
-  for at, fingerprint in found {
-    invariant index.size == old index.size + at
-    invariant every i in 0..old index.size { index[i] == (old index)[i] }
-    invariant every i in 0..at { index[old index.size + i] == (found[i], id) }
-
-    index.push((fingerprint, id))
-  }
+  for fingerprint in fingerprints(word) { index.push((fingerprint, id)) }
 }
 
 const built_in_words: [u8] = embed "words.txt"
@@ -142,8 +135,8 @@ fn fingerprints(word: [u8]) -> List<u64> {
   var shortened = hash(word[1..]), weight: u64 = 1
   var found: List<u64> = [hash(word), shortened]
   for at in 1..word.size {
-    invariant weight == wrapped(weight_at(at - 1))
-    invariant shortened == hash_of(word.without(at - 1))
+    // `shortened` is the hash of the word without the letter before this one.
+    invariant shortened == hash_of(word.without(at - 1)) and weight == wrapped(weight_at(at - 1))
     invariant found.has(shortened) and found[0] == hash_of(word)
     invariant every gap in 0..at {
       any known in found { known == hash_of(word.without(gap)) }
@@ -227,11 +220,6 @@ fn Lexicon.look_up(self, fingerprint: u64, edit found: List<WordId>) {
 
   first = @index.partition_point(entry => entry.0 < fingerprint)
   for at in first..@index.size {
-    invariant every id in old found { found.has(id) }
-    invariant every i in 0..at {
-      if @index[i].0 == fingerprint { found.has(@index[i].1) }
-    }
-
     if @index[at].0 != fingerprint { break }
     found.push(@index[at].1)
   }

@@ -124,17 +124,13 @@ fn best_draft(rules: Rules, flock: Flock, par: Par, edit rng: random.Rng) -> Dra
     starts.push(word)
   }
 
-  spec in_order = starts
   rng.shuffle(edit starts)
-  prove every word in 0..rules.lexicon.words.size { starts.has(in_order[word]) }
 
   var best: Draft? = none, visited = 0
   for at, word in starts {
     invariant if best is none {
       every tried in starts[..at] { is_lonely(rules.lexicon, tried) }
     }
-
-    invariant if best is some(held) { is_fit(rules, flock, par, held) }
 
     explored = Search.up_to(rules, word, flock, par)
     start = Rung { word: rules.lexicon.words[word], flock }

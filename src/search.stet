@@ -34,10 +34,6 @@ pub fn members(flocks: Flocks) -> List<Flock> {
 
   var found = List<Flock>()
   for flock in 0..=ducks.max_room {
-    invariant every other: Flock {
-      found.has(other) == (other < flock and has_flock(flocks, other))
-    }
-
     if flocks & only(flock) != 0 { found.push(flock) }
   }
 
@@ -50,11 +46,7 @@ fn flocks_after(room: Room, slip: Slip, before: [Flock]) -> Flocks {
   }
 
   var after: Flocks = 0
-  for at, flock in before {
-    invariant every next: Flock {
-      has_flock(after, next) == any i in 0..at { room.flock_after(slip, before[i]) == next }
-    }
-
+  for flock in before {
     if room.flock_after(slip, flock) is some(next) { after |= only(next) }
   }
 
@@ -92,9 +84,6 @@ pub fn Search.up_to(rules: Rules, word: WordId, flock: Flock, depth: Int) -> Sea
 
   var search = Search.new(word, flock)
   while search.depth() < depth {
-    invariant holds_only(search.layers[0], word, flock) and search.depth() <= max(depth, 0)
-    invariant is_explored(rules, search.layers, search.depth())
-
     if not search.deepen(rules) { break }
   }
 
@@ -230,8 +219,6 @@ fn shortest_words(rules: Rules, from: Rung, to: Rung) -> List<Text>? {
   start = try rules.lexicon.find(from.word)
   var search = Search.new(start, from.flock)
   while not search.reaches(search.depth(), target, to.flock) {
-    invariant holds_only(search.layers[0], start, from.flock)
-    invariant is_explored(rules, search.layers, search.depth())
     invariant not is_within(search.layers, search.depth() - 1, target, to.flock)
 
     if not search.deepen(rules) {

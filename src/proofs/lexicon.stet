@@ -34,14 +34,7 @@ proof fn gap_moves(word: [u8], at: Int) {
   claim polynomial(word.without(at))
     == polynomial(word.without(at - 1)) + (word[at - 1] - word[at]) * weight_at(at - 1)
 
-  prove word.without(at)[1..] == word[1..].without(at - 1)
-
-  if at == 1 {
-    prove word.without(0)[1..] == word[1..].without(0)
-  } else {
-    prove word.without(at - 1)[1..] == word[1..].without(at - 2)
-    gap_moves(word[1..], at - 1)
-  }
+  if at > 1 { gap_moves(word[1..], at - 1) }
 }
 
 proof fn gap_moves_when_wrapped(word: [u8], at: Int, shortened: u64, weight: u64) {

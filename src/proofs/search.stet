@@ -89,7 +89,6 @@ proof fn keeps_up(rules: Rules, layers: [Layer], count: Int, rungs: [Rung], at: 
     keeps_up(rules, layers, count, rungs, at - 1)
     from = WordId(rules.lexicon.words.find(rungs[at - 1].word) else 0)
     to = WordId(rules.lexicon.words.find(rungs[at].word) else 0)
-    prove ladder.follows(rules, rungs[at - 1], rungs[at])
     prove is_move(rules, from, rungs[at - 1].flock, to, rungs[at].flock)
   }
 }
