@@ -6,6 +6,9 @@
 - **Must par be the shortest ladder?** The spec only asks for a real one. It's the shortest, so par
   can be matched and never beaten.
 - **May a ladder use a word twice?** It may, since coming back with another flock is real progress.
+- **How long should a deal look for a puzzle whose obvious ladder fails?** It settles for its best
+  once its searches have visited 200,000 words, so a huge list with very few such puzzles may get a
+  plain one, with no warning.
 - **Which alphabet?** Only a to z, because the spec doesn't say which other letters are vowels.
 
 ## What must always hold
@@ -16,6 +19,7 @@
 5. Every puzzle can be won: par is the length of a real ladder that meets both targets.
 6. A hint never leads me astray: it's the next rung of a shortest ladder to both targets.
 7. The same seed, par and words give me the same puzzle.
+8. The opening and `/rules` tell me the true targets, par, room and effects.
 
 ## Other rules
 - There are seven kinds of slip: changing a vowel for a vowel, a consonant for a consonant, or one

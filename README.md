@@ -34,19 +34,42 @@ far beyond a list's reach searches all of it, which can take seconds, or minutes
 nearly every possible spelling.
 
 ## What's proved
-- Every rung of your ladder is in the list that was read, and is exactly one edit from the last.
-- At each rung the flock doubles, grows or shrinks by exactly its slip's effect. It always fits the
-  room, and is never below zero.
-- A word that keeps those rules is always accepted, and a refused word changes nothing.
-- A game counts as won exactly when its top rung has both the target word and the target flock.
+These hold for every word list, seed and typed line.
+- **The list** is exactly the file's entries that are all letters, in lower case, and the rest are
+  counted as skipped.
+- **Every rung** of your ladder is in that list, and is exactly one edit from the last.
+- **The flock** doubles, grows or shrinks by exactly the effect that was dealt to that kind of slip.
+  Every edit is of just one kind, which the claims define from its letters. The flock always fits
+  the room, and is never below zero.
+- **A word** that keeps those rules is always accepted, and a refused word changes nothing. The
+  moves that are found for `/moves` are just those words. No command but `/undo` and `/restart`
+  changes your ladder.
+- **A win** is announced exactly when your top rung has both the target word and the target flock.
+  Play stops then, or at `/solve`, `/quit` or the end of input, and otherwise only if input can't be
+  read. Each answer is printed, once.
+- **A deal** has one doubling, three different additions and three different removals, of 1 to 5
+  ducks, a room for 18 to 30, and a starting flock of 5 to 9. The charm is never the starting word.
+  A list is refused only if no two of its words are one edit apart.
+- **Par** is the length of a real ladder to both targets, and no ladder is shorter. It's never above
+  the par that you asked for.
+- **A hint's ladder** is a shortest one to both targets. It takes back only rungs from which no
+  ladder of any length would win.
+
+The proofs are about values, and stop where those are put into words. They also say nothing about a
+call that panics or never ends.
 
 ## What's checked as it runs
-Par's ladder is replayed by those same rules on every deal, and its end is the target. Each hint's
-ladder is replayed too, and has to end at both targets. It's proved that neither can skip the check.
+Par's ladder and each hint's are replayed through the referee, and a refusal would stop the program.
+It's proved that the referee accepts whatever the search returns. Indexes, sums and the search's way
+back through its layers are checked too, and it's only tested that those checks pass.
 
 ## What's only tested
-- Which of the seven kinds of slip an edit is, and that a deal always finds a puzzle if there is one.
-- That par and hints are the shortest ladders, that a hint undoes as little as it can, and that
-  `/moves` is complete. These are compared with a slow, separate model of the rules.
-- That a seed repeats its puzzle, and that the obvious ladder fails on the built-in list.
-- Reading word lists, options and typed lines, and all that's printed.
+- All the wording, including the numbers in it. The opening and `/rules` are compared with fixed
+  text, and are also read back as a player would read them, for generated rooms and deals.
+- That a seed keeps its puzzle. A dozen deals are pinned, including seed 3 above.
+- That a deal is as long as the list allows, and that the obvious ladder fails where it can. This is
+  compared with a slow, separate model on small lists, and checked for some seeds on the built-in one.
+- Reading options and files, trimming a typed line and folding its case, and the exit codes.
+- That each command runs the right code and shows the right thing.
+
+That model also checks par, hints, dead ends and every word's neighbors on the built-in list.
