@@ -42,6 +42,9 @@ pub fn Room.flock_after(self, slip: Slip, flock: Flock) -> Flock? {
 // The room holds 18 to 30, and has one doubling, three additions and three removals, all different.
 pub spec fn is_fair(room: Room) -> Bool {
   18 <= room.capacity <= 30
+    and (every effect in room.effects {
+      if effect is :add(amount) | :remove(amount) { 1 <= amount <= 5 }
+    })
     and room.effects.count(effect => effect is :double) == 1
     and room.effects.count(effect => effect is :add(_)) == 3
     and room.effects.count(effect => effect is :remove(_)) == 3
