@@ -52,6 +52,14 @@ test "very long words are linked too" {
   expect lexicon.links(1) == [Link { to: 0, slip: :add_vowel }]
 }
 
+test "long words that differ in half their letters aren't compared" {
+  var block = "a", opposite = "b"
+  for _ in 0..10 { (block, opposite) = (block + opposite, opposite + block) }
+
+  lexicon = Lexicon.parse("{block}{block} {block}{opposite} {opposite}{block}")
+  expect lexicon.sharing_a_fingerprint(0) == [0]
+}
+
 test "the built-in list has words of two to four letters, and nearly all are linked" {
   lexicon = Lexicon.built_in()
   expect lexicon.skipped == 0 and lexicon.words.size == 2_451
