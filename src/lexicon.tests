@@ -1,3 +1,4 @@
+import random
 import ./model
 
 test "a list is folded to lower case, sorted and rid of repeats" {
@@ -58,6 +59,30 @@ test "long words that differ in half their letters aren't compared" {
 
   lexicon = Lexicon.parse("{block}{block} {block}{opposite} {opposite}{block}")
   expect lexicon.sharing_a_fingerprint(0) == [0]
+}
+
+// Returns true if leaving a letter out of each of these words, of one size, makes them the same.
+fn shorten_alike(a: [u8], b: [u8]) -> Bool {
+  from = a.common_prefix(b).size
+  to = a.size - a.common_suffix(b).size
+  if to - from <= 1 { return true }
+
+  a[from + 1..to] == b[from..to - 1] or b[from + 1..to] == a[from..to - 1]
+}
+
+// Comparing words that are far apart would make a deal's time grow as the square of the list.
+test "however regular words are, they're compared only if they shorten alike" (seed: Int) {
+  var rng = random.new(seed)
+  var blocks = rng.sample(["a", "b", "e", "y", "z"], 3).map(letter => "{letter}")
+  for _ in 0..11 {
+    first = rng.below(3)
+    blocks = [blocks[0] + blocks[1], blocks[1] + blocks[0], blocks[first] + blocks[2]]
+    lexicon = Lexicon.parse(blocks.join(" "))
+    for id, word in lexicon.words {
+      expect lexicon.sharing_a_fingerprint(id).map(other => lexicon.words[other])
+        == lexicon.words.filter(other => shorten_alike(word, other))
+    }
+  }
 }
 
 test "the built-in list has words of two to four letters, and nearly all are linked" {
