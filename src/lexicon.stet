@@ -1,6 +1,7 @@
 // A word list, and which of its words are one slip apart.
 part proofs/lexicon
 
+import splitmix
 import ./slips { Slip }
 
 // A word's position in its lexicon.
@@ -108,17 +109,18 @@ const built_in_words: [u8] = embed "words.txt"
 
 pub fn Lexicon.built_in() -> Lexicon { Lexicon.parse(built_in_words) }
 
-const hash_base: u64 = 0x9e37_79b9_7f4a_7c15
+fn letter_hash(at: u64, letter: u8) -> u64 { splitmix.mix(at *% 256 +% u64(letter)) }
 
-// A polynomial hash, in which the letter at position i is multiplied by hash_base to the power i.
+// Adds up a hash of each letter at its position. A polynomial hash wouldn't do, since whatever its
+// base, it's the same for whole families of long, regular words.
 fn hash(letters: [u8]) -> u64 {
   claim result == hash_of(letters)
 
   var total: u64 = 0
-  for at, letter in reverse letters {
-    invariant total == hash_of(letters[at..])
+  for at, letter in letters {
+    invariant total == hash_of(letters[..at])
 
-    total = total *% hash_base +% u64(letter)
+    total = total +% letter_hash(u64(at), letter)
   }
 
   total
@@ -132,21 +134,21 @@ fn fingerprints(word: [u8]) -> List<u64> {
     if is_fingerprint(fingerprint, word) { result.has(fingerprint) }
   }
 
-  var shortened = hash(word[1..]), weight: u64 = 1
+  var shortened = hash(word[1..])
   var found: List<u64> = [hash(word), shortened]
   for at in 1..word.size {
     // `shortened` is the hash of the word without the letter before this one.
-    invariant shortened == hash_of(word.without(at - 1)) and weight == wrapped(weight_at(at - 1))
+    invariant shortened == hash_of(word.without(at - 1))
     invariant found.has(shortened) and found[0] == hash_of(word)
     invariant every gap in 0..at {
       any known in found { known == hash_of(word.without(gap)) }
     }
 
-    proof gap_moves_when_wrapped(word, at, shortened, weight)
+    proof gap_moves(word, at)
 
     // Moving the gap along changes one letter, so a long word needn't be hashed again.
-    shortened = shortened +% (u64(word[at - 1]) -% u64(word[at])) *% weight
-    weight = weight *% hash_base
+    place = u64(at - 1)
+    shortened = shortened -% letter_hash(place, word[at]) +% letter_hash(place, word[at - 1])
     if word[at - 1] != word[at] { found.push(shortened) }
   }
 

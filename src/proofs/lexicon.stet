@@ -1,18 +1,9 @@
 // Why the index of fingerprints finds every word that's one edit away.
 part of lexicon
 
-spec fn wrapped(number: Int) -> Int { number.floor_mod(1 << 64) }
-
-// The hash before it wraps.
-spec fn polynomial(letters: [u8]) -> Int {
-  if letters.size == 0 { 0 } else { letters[0] + hash_base * polynomial(letters[1..]) }
-}
-
-spec fn hash_of(letters: [u8]) -> Int { wrapped(polynomial(letters)) }
-
-// What the letter at this position is multiplied by.
-spec fn weight_at(at: Int) -> Int {
-  if at <= 0 { 1 } else { hash_base * weight_at(at - 1) }
+spec fn hash_of(letters: [u8]) -> u64 {
+  last = letters.last() else return 0
+  hash_of(letters[..letters.size - 1]) +% letter_hash(u64.wrap(letters.size - 1), last)
 }
 
 spec fn is_fingerprint(fingerprint: Int, word: [u8]) -> Bool {
@@ -28,21 +19,17 @@ spec fn is_indexed(index: [(u64, WordId)], id: Int, word: [u8]) -> Bool {
   }
 }
 
-// Moving the gap along by one letter changes one term of the polynomial.
+// Moving the gap along by one letter changes one term of the sum.
 proof fn gap_moves(word: [u8], at: Int) {
   require 1 <= at < word.size
-  claim polynomial(word.without(at))
-    == polynomial(word.without(at - 1)) + (word[at - 1] - word[at]) * weight_at(at - 1)
 
-  if at > 1 { gap_moves(word[1..], at - 1) }
-}
+  place = u64.wrap(at - 1)
+  claim hash_of(word.without(at))
+    == hash_of(word.without(at - 1))
+      -% letter_hash(place, word[at])
+      +% letter_hash(place, word[at - 1])
 
-proof fn gap_moves_when_wrapped(word: [u8], at: Int, shortened: u64, weight: u64) {
-  require 1 <= at < word.size
-  require shortened == hash_of(word.without(at - 1)) and weight == wrapped(weight_at(at - 1))
-  claim shortened +% (u64(word[at - 1]) -% u64(word[at])) *% weight == hash_of(word.without(at))
-
-  gap_moves(word, at)
+  if at < word.size - 1 { gap_moves(word[..word.size - 1], at) }
 }
 
 proof fn neighbors_share_a_fingerprint(from: [u8], to: [u8]) {
@@ -57,7 +44,7 @@ proof fn neighbors_share_a_fingerprint(from: [u8], to: [u8]) {
     short_from = if from.size < to.size { from } else { from.without(at) }
     short_to = if to.size < from.size { to } else { to.without(at) }
     prove short_from == short_to
-    shared = u64(hash_of(short_from))
+    shared = hash_of(short_from)
     prove is_fingerprint(shared, from) and is_fingerprint(shared, to)
   }
 }
