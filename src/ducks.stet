@@ -14,7 +14,13 @@ pub type Effect = double | add(Amount) | remove(Amount)
 // There's one effect for each Slip, in the order of its cases.
 pub data Room { capacity: Flock, effects: [Effect; 7] }
 
-pub fn Room.effect(self, slip: Slip) -> Effect { @effects[Int(slip)] }
+pub fn Room.effect(self, slip: Slip) -> Effect {
+  claim every at, kind in Slip.all {
+    if kind == slip { result == @effects[at] }
+  }
+
+  @effects[Int(slip)]
+}
 
 // Returns the count that the effect calls for, which may not be a possible flock.
 pub fn Effect.applied_to(self, flock: Flock) -> Int {

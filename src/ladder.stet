@@ -78,6 +78,19 @@ pub fn Rules.step(self, from: Rung, word: Str) -> Rung {
     }
   }
 
+  // The reason for a refusal is true.
+  claim if fails :unlisted { not @lexicon.words.has(word) }
+  claim if fails :same_word { word == from.word }
+  claim if fails :too_far { word != from.word and not slips.is_one_edit(from.word, word) }
+  claim if fails :too_few(slip) and from.flock <= @room.capacity {
+    slips.is_slip(slip, from.word, word) and @room.effect(slip).applied_to(from.flock) < 0
+  }
+
+  claim if fails :too_many(slip) {
+    slips.is_slip(slip, from.word, word)
+      and @room.effect(slip).applied_to(from.flock) > @room.capacity
+  }
+
   if @lexicon.find(word) is none { fail Refusal.unlisted }
   if word == from.word { fail Refusal.same_word }
   slip = slips.between(from.word, word) else fail Refusal.too_far
