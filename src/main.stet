@@ -35,6 +35,15 @@ fn play(edit session: Session) {
   claim Console.print.calls.size == Session.answer.calls.size
   claim before Console.print(text) { last Session.answer returned reply and text == "{reply}\n" }
 
+  // Each line is answered as it was typed, and none is skipped.
+  claim before Session.answer(_, line) {
+    last io.Reader.read_line returned some(typed) and line == typed
+  }
+
+  claim before io.Reader.read_line(_, _) {
+    io.Reader.read_line.calls.size == Session.answer.calls.size
+  }
+
   // Play stops only when the session is over, or the input is.
   claim if succeeds { session.is_over or last io.Reader.read_line returned none }
 

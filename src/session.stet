@@ -108,7 +108,18 @@ pub fn Session.answer(edit self, line: [u8]) -> Text {
     entry == "/undo" or entry == "/restart" or @game.rungs == earlier.rungs
   }
 
+  claim if entry == "/undo" {
+    @game.rungs == earlier.rungs[..max(earlier.rungs.size - 1, 1)]
+  }
+
+  claim if entry == "/restart" { @game.rungs == earlier.rungs[..1] }
   claim identical(@game.puzzle, earlier.puzzle)
+
+  // A hint is about the ladder as it stands, and is passed on as it was found.
+  claim (story.hint called) == (entry == "/hint")
+  claim before Game.hint(game) { identical(game, (old self).game) }
+  claim before story.hint(advice) { last Game.hint returned found and advice == found }
+  claim every story.hint returned words { result == words }
 
   typed = normalized(line)
   if typed.is_empty() { return story.status(@game) }
