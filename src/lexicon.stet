@@ -14,6 +14,8 @@ pub type Lexicon {
   pub readonly skipped: Size,      // how many entries weren't words
   index: List<(u64, WordId)>,      // every word's fingerprints, in order
 }
+  claim every word in @words { not word.is_empty() }
+  claim every (_, id) in @index { id < @words.size }
   claim every j in 0..@words.size {
     every i in 0..j { @words[i] != @words[j] }
   }
@@ -51,6 +53,8 @@ spec fn entries_of(contents: [u8]) -> [[u8]] {
 
 // Reads words that are separated by whitespace.
 pub fn Lexicon.parse(contents: [u8]) -> Lexicon {
+  claim never panics
+
   spec entries = entries_of(contents)
   claim every word in result.words {
     any entry in entries { spells(entry, word) }
@@ -78,6 +82,7 @@ pub fn Lexicon.parse(contents: [u8]) -> Lexicon {
       }
     }
 
+    invariant skipped <= done and every word in words { not word.is_empty() }
     invariant skipped == entries[..done].count(each => not is_all_letters(each))
 
     spec done += 1
@@ -90,6 +95,7 @@ pub fn Lexicon.parse(contents: [u8]) -> Lexicon {
   var index = List<(u64, WordId)>()
   for id, word in words {
     invariant every earlier in 0..id { is_indexed(index, earlier, words[earlier]) }
+    invariant every (_, earlier) in index { earlier < id }
 
     add_to_index(edit index, id, word)
   }
@@ -99,7 +105,9 @@ pub fn Lexicon.parse(contents: [u8]) -> Lexicon {
 }
 
 fn add_to_index(edit index: List<(u64, WordId)>, id: WordId, word: Str) {
+  proved require not word.is_empty()
   claim is_indexed(index, id, word)
+  claim every i in old index.size..index.size { index[i].1 == id }
   claim index.size >= old index.size and every i in 0..old index.size { index[i] == (old index)[i] }
 
   for fingerprint in fingerprints(word) { index.push((fingerprint, id)) }
@@ -129,7 +137,7 @@ fn hash(letters: [u8]) -> u64 {
 // Returns the hashes of the word, and of each way to leave out one of its letters. Two words that
 // are one edit apart always have one of these in common.
 fn fingerprints(word: [u8]) -> List<u64> {
-  require not word.is_empty()
+  proved require not word.is_empty()
   claim every fingerprint: u64 {
     if is_fingerprint(fingerprint, word) { result.has(fingerprint) }
   }
@@ -164,6 +172,8 @@ pub fn Lexicon.find(self, word: Str) -> WordId? {
 
 // Returns the words that are one slip from this one, in alphabetical order.
 pub fn Lexicon.links(self, from: WordId) -> List<Link> {
+  require from < @words.size
+  claim never panics
   claim every link in result {
     link.to < @words.size and slips.is_slip(link.slip, @words[from], @words[link.to])
   }
@@ -194,6 +204,8 @@ pub fn Lexicon.links(self, from: WordId) -> List<Link> {
 
 // Returns the words that the index has under any of this one's fingerprints, in order.
 fn Lexicon.sharing_a_fingerprint(self, from: WordId) -> List<WordId> {
+  proved require from < @words.size
+  claim every id in result { id < @words.size }
   claim every (fingerprint, id) in @index {
     if is_fingerprint(fingerprint, @words[from]) { result.has(id) }
   }
@@ -201,6 +213,7 @@ fn Lexicon.sharing_a_fingerprint(self, from: WordId) -> List<WordId> {
   var candidates = List<WordId>()
   wanted = fingerprints(@words[from])
   for at, fingerprint in wanted {
+    invariant every id in candidates { id < @words.size }
     invariant every (other, id) in @index {
       if wanted[..at].has(other) { candidates.has(id) }
     }
@@ -216,6 +229,7 @@ fn Lexicon.sharing_a_fingerprint(self, from: WordId) -> List<WordId> {
 // Adds the words that the index has under this fingerprint.
 fn Lexicon.look_up(self, fingerprint: u64, edit found: List<WordId>) {
   claim every id in old found { found.has(id) }
+  claim every id in found { id < @words.size or (old found).has(id) }
   claim every (other, id) in @index {
     if other == fingerprint { found.has(id) }
   }
