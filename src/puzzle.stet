@@ -70,6 +70,7 @@ fn draft(rules: Rules, start: Rung, explored: Search, edit rng: random.Rng) -> D
   }
 
   proved require search.is_explored(rules, explored.layers, explored.depth())
+  proved require search.is_traceable(rules, explored.layers)
   claim if result is some(found) {
     found.start == start
       and is_par(rules, start, found.words)

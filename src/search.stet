@@ -31,6 +31,7 @@ fn only(flock: Flock) -> Flocks { u64(1) << flock }
 
 pub fn members(flocks: Flocks) -> List<Flock> {
   claim every flock: Flock { result.has(flock) == has_flock(flocks, flock) }
+  claim if is_occupied(flocks) { not result.is_empty() }
 
   var found = List<Flock>()
   for flock in 0..=ducks.max_room {
@@ -41,6 +42,7 @@ pub fn members(flocks: Flocks) -> List<Flock> {
 }
 
 fn flocks_after(room: Room, slip: Slip, before: [Flock]) -> Flocks {
+  claim are_flocks(result)
   claim every next: Flock {
     has_flock(result, next) == any flock in before { room.flock_after(slip, flock) == next }
   }
@@ -55,6 +57,7 @@ fn flocks_after(room: Room, slip: Slip, before: [Flock]) -> Flocks {
 
 pub fn Search.new(word: WordId, flock: Flock) -> Search {
   claim result.layers.size == 1 and holds_only(result.layers[0], word, flock)
+  claim every other, flocks in result.layers[0] { other == word and is_occupied(flocks) }
 
   start = Map.of_pairs([(word, only(flock))])
   Search { layers: [start], seen: start }
@@ -66,7 +69,9 @@ pub fn Search.depth(self) -> Int { @layers.size - 1 }
 // Adds a layer, or returns false if there's nowhere new to go.
 pub fn Search.deepen(edit self, rules: Rules) -> Bool {
   proved require is_explored(rules, @layers, @layers.size - 1)
-  claim is_explored(rules, @layers, old @layers.size)
+  proved require is_traceable(rules, @layers)
+  claim never panics
+  claim is_explored(rules, @layers, old @layers.size) and is_traceable(rules, @layers)
   claim @layers.size == old @layers.size + if result { 1 } else { 0 }
   claim every depth in 0..old @layers.size { identical(@layers[depth], (old @layers)[depth]) }
 
@@ -78,6 +83,9 @@ pub fn Search.deepen(edit self, rules: Rules) -> Bool {
 
 // Searches from this word and flock to this depth, or until there's nowhere new to go.
 pub fn Search.up_to(rules: Rules, word: WordId, flock: Flock, depth: Int) -> Search {
+  proved require word < rules.lexicon.words.size
+  claim never panics
+  claim is_traceable(rules, result.layers)
   claim holds_only(result.layers[0], word, flock) and result.depth() <= max(depth, 0)
   claim is_explored(rules, result.layers, result.depth())
   claim if depth > 0 { is_explored(rules, result.layers, 1) }
@@ -92,11 +100,14 @@ pub fn Search.up_to(rules: Rules, word: WordId, flock: Flock, depth: Int) -> Sea
 
 // Returns all that's one rung from the last layer and hasn't been seen, and marks it as seen.
 fn next_layer(rules: Rules, last: Layer, edit seen: Layer) -> Layer {
+  proved require is_tidy(rules, last)
+  claim is_tidy(rules, result) and comes_from(rules, last, result)
   claim is_split(seen, old seen, result)
   claim leads_into(rules, last, seen)
 
   var layer = Layer()
   for word, flocks in last {
+    invariant is_tidy(rules, layer) and comes_from(rules, last, layer)
     invariant is_split(seen, old seen, layer)
     invariant every from: WordId, before: Flock, to: WordId, after: Flock {
       if holds(last, from, before)
@@ -114,6 +125,8 @@ fn next_layer(rules: Rules, last: Layer, edit seen: Layer) -> Layer {
 
 // Takes every slip from this word, with each of these flocks.
 fn visit(rules: Rules, word: WordId, flocks: Flocks, edit seen: Layer, edit layer: Layer) {
+  proved require word < rules.lexicon.words.size and is_tidy(rules, layer)
+  claim is_tidy(rules, layer)
   claim every to: WordId, next: Flock {
     holds(seen, to, next)
       == (holds(old seen, to, next) or is_move_from(rules, word, flocks, to, next))
@@ -139,6 +152,7 @@ fn visit(rules: Rules, word: WordId, flocks: Flocks, edit seen: Layer, edit laye
     }
 
     invariant gains_alike(old seen, seen, old layer, layer)
+    invariant is_tidy(rules, layer)
 
     admit(link.to, after[Int(link.slip)], edit seen, edit layer)
   }
@@ -146,20 +160,28 @@ fn visit(rules: Rules, word: WordId, flocks: Flocks, edit seen: Layer, edit laye
 
 // Adds to the layer those of the word's flocks that haven't been seen, and marks them as seen.
 fn admit(word: WordId, flocks: Flocks, edit seen: Layer, edit layer: Layer) {
+  proved require are_flocks(flocks) and every _, held in layer { is_occupied(held) }
   claim every other: WordId, flock: Flock {
     holds(seen, other, flock)
       == (holds(old seen, other, flock) or (other == word and has_flock(flocks, flock)))
   }
 
   claim gains_alike(old seen, seen, old layer, layer)
+  claim every other, held in layer {
+    is_occupied(held) and (other == word or (old layer).has(other))
+  }
 
   fresh = flocks & ~(seen.get(word) else 0)
   if fresh == 0 { return }
+  spec held = layer.get(word) else 0
+  prove are_flocks(held) and is_occupied(fresh)
+  prove is_occupied(held | fresh)
   seen.get_or_insert(word, 0) |= fresh
   layer.get_or_insert(word, 0) |= fresh
 }
 
 fn Search.reaches(self, depth: Int, word: WordId, flock: Flock) -> Bool {
+  proved require 0 <= depth < @layers.size
   claim result == holds(@layers[depth], word, flock)
 
   @layers[depth].get(word) is some(flocks) and flocks & only(flock) != 0
@@ -167,10 +189,29 @@ fn Search.reaches(self, depth: Int, word: WordId, flock: Flock) -> Bool {
 
 // Returns a word and a flock in the layer before `depth` that lead to these.
 fn Search.source(self, rules: Rules, depth: Int, word: WordId, flock: Flock) -> (WordId, Flock) {
+  proved require 1 <= depth < @layers.size
+    and is_reached_from(rules, @layers[depth - 1], word, flock)
+  claim never panics
   claim holds(@layers[depth - 1], result.0, result.1)
   claim is_move(rules, result.0, result.1, word, flock)
 
-  for link in rules.lexicon.links(word) {
+  links = rules.lexicon.links(word)
+  prove every from: WordId, before: Flock {
+    if is_move(rules, from, before, word, flock) {
+      any link in links { link.to == from }
+    }
+  } by {
+    prove slips.is_one_edit(rules.lexicon.words[word], rules.lexicon.words[from])
+  }
+
+  for at, link in links {
+    invariant every tried in links[..at] {
+      every before: Flock {
+        not (holds(@layers[depth - 1], tried.to, before)
+          and is_move(rules, tried.to, before, word, flock))
+      }
+    }
+
     flocks = @layers[depth - 1].get(link.to) else continue
     slip = slips.between(rules.lexicon.words[link.to], rules.lexicon.words[word])
       else panic("a link can be followed both ways")
@@ -184,7 +225,9 @@ fn Search.source(self, rules: Rules, depth: Int, word: WordId, flock: Flock) -> 
 
 // Returns the words to say, to get from the start to this word and flock in the layer at `depth`.
 pub fn Search.words_to(self, rules: Rules, depth: Int, word: WordId, flock: Flock) -> List<Text> {
-  require @reaches(depth, word, flock)
+  proved require 0 <= depth < @layers.size and holds(@layers[depth], word, flock)
+  proved require is_traceable(rules, @layers)
+  claim never panics
   claim result.size == depth
   spec target = rung_at(rules, word, flock)
   claim every start: WordId, count: Flock {
@@ -234,6 +277,7 @@ fn shortest_words(rules: Rules, from: Rung, to: Rung) -> List<Text>? {
 // Returns a shortest ladder between the rungs, including both, or none if there isn't one.
 pub fn shortest_ladder(rules: Rules, from: Rung, to: Rung) -> List<Rung>? {
   proved require ladder.is_sound(rules, from)
+  claim never panics
   claim if result is some(rungs) { ladder.joins(rules, rungs, from, to) }
   claim if result is some(rungs) { ladder.takes_at_least(rules, from, to, rungs.size - 1) }
   claim if result is none { ladder.is_dead_end(rules, from, to) }

@@ -3,6 +3,11 @@ part of search
 
 pub spec fn has_flock(flocks: Flocks, flock: Flock) -> Bool { flocks & (u64(1) << flock) != 0 }
 
+// There's no bit above the largest room's.
+pub spec fn are_flocks(flocks: Flocks) -> Bool { flocks < 1 << (ducks.max_room + 1) }
+
+pub spec fn is_occupied(flocks: Flocks) -> Bool { flocks != 0 and are_flocks(flocks) }
+
 pub spec fn holds(layer: Layer, word: WordId, flock: Flock) -> Bool {
   layer.get(word) is some(flocks) and has_flock(flocks, flock)
 }
@@ -71,6 +76,30 @@ pub spec fn is_explored(rules: Rules, layers: [Layer], count: Int) -> Bool {
       }
     }
   }
+}
+
+// The layer's words are listed, and each has a flock.
+pub spec fn is_tidy(rules: Rules, layer: Layer) -> Bool {
+  every word, flocks in layer { word < rules.lexicon.words.size and is_occupied(flocks) }
+}
+
+// Some move from the layer ends at this word and flock.
+pub spec fn is_reached_from(rules: Rules, layer: Layer, to: WordId, after: Flock) -> Bool {
+  any from: WordId, before: Flock {
+    holds(layer, from, before) and is_move(rules, from, before, to, after)
+  }
+}
+
+pub spec fn comes_from(rules: Rules, earlier: Layer, layer: Layer) -> Bool {
+  every word: WordId, flock: Flock {
+    if holds(layer, word, flock) { is_reached_from(rules, earlier, word, flock) }
+  }
+}
+
+// There's a way back to the start from all that the layers hold.
+pub spec fn is_traceable(rules: Rules, layers: [Layer]) -> Bool {
+  (every layer in layers { is_tidy(rules, layer) })
+    and every depth in 1..layers.size { comes_from(rules, layers[depth - 1], layers[depth]) }
 }
 
 pub spec fn is_rung_within(rules: Rules, layers: [Layer], depth: Int, rung: Rung) -> Bool {
