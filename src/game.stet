@@ -57,6 +57,7 @@ pub fn Game.restart(edit self) {
 
 // Returns every rung that could come next, in alphabetical order.
 pub fn Game.moves(self) -> List<Rung> {
+  claim never panics
   claim every rung in result {
     ladder.is_sound(@puzzle.rules, rung) and ladder.follows(@puzzle.rules, @top(), rung)
   }
@@ -90,6 +91,7 @@ fn Game.route_from(self, height: Size) -> List<Rung>? {
 
 // Takes back as few rungs as it can, and then takes the shortest way.
 pub fn Game.hint(self) -> Hint {
+  claim never panics
   claim result.undo < @rungs.size and ladder.is_ladder(@puzzle.rules, result.route)
   claim result.route[0] == @rungs[@rungs.size - 1 - result.undo]
   claim result.route[result.route.size - 1] == @puzzle.target()

@@ -71,6 +71,7 @@ fn draft(rules: Rules, start: Rung, explored: Search, edit rng: random.Rng) -> D
 
   proved require search.is_explored(rules, explored.layers, explored.depth())
   proved require search.is_traceable(rules, explored.layers)
+  claim if result is some(found) { found.words.last() is some(charm) and charm != start.word }
   claim if result is some(found) {
     found.start == start
       and is_par(rules, start, found.words)
@@ -106,9 +107,15 @@ spec fn is_lonely(lexicon: Lexicon, word: Int) -> Bool {
     and every other in lexicon.words { not slips.is_one_edit(lexicon.words[word], other) }
 }
 
-// The draft starts with this flock, and its words are a par that's no more than the wanted one.
+// The draft starts on a listed word with this flock, and its words are a par, no more than the
+// wanted one, that ends on another word.
 spec fn is_fit(rules: Rules, flock: Flock, par: Par, found: Draft) -> Bool {
-  is_par(rules, found.start, found.words) and found.start.flock == flock and found.words.size <= par
+  is_par(rules, found.start, found.words)
+    and found.start.flock == flock
+    and found.words.size <= par
+    and rules.lexicon.words.has(found.start.word)
+    and found.words.last() is some(charm)
+    and charm != found.start.word
 }
 
 fn best_draft(rules: Rules, flock: Flock, par: Par, edit rng: random.Rng) -> Draft? {
@@ -153,6 +160,9 @@ fn best_draft(rules: Rules, flock: Flock, par: Par, edit rng: random.Rng) -> Dra
 
 // The puzzle's par is lower than the wanted one if no ladder that long turns up.
 pub fn deal(take lexicon: Lexicon, seed: Int, par: Par) -> Puzzle {
+  // The exceptions are for overflow in the count of visited words, which would take 2^63 visits.
+  claim never panics except [best_draft, prelude.Slice.sum]
+
   // A list is refused only if no puzzle could be made from it.
   claim if fails {
     every word in 0..lexicon.words.size { is_lonely(lexicon, word) }

@@ -229,6 +229,7 @@ pub fn Search.words_to(self, rules: Rules, depth: Int, word: WordId, flock: Floc
   proved require is_traceable(rules, @layers)
   claim never panics
   claim result.size == depth
+  claim if depth > 0 { result[depth - 1] == rules.lexicon.words[word] }
   spec target = rung_at(rules, word, flock)
   claim every start: WordId, count: Flock {
     if holds_only(@layers[0], start, count) {
@@ -239,6 +240,7 @@ pub fn Search.words_to(self, rules: Rules, depth: Int, word: WordId, flock: Floc
   var words = List<Text>(), place = (word, flock)
   for layer in reverse 0..depth {
     invariant words.size == depth - layer and holds(@layers[layer], place.0, place.1)
+    invariant if words.is_empty() { place.0 == word } else { words[0] == target.word }
     invariant ladder.leads(rules, rung_at(rules, place.0, place.1), words.reversed(), target)
 
     spec later = words.reversed()

@@ -87,6 +87,9 @@ pub fn Session.answer(edit self, line: [u8]) -> Text {
   spec entry = normalized(line)
   spec earlier = (old self).game
 
+  // The exception is for overflow in the count of hints, which would take 2^56 of them.
+  claim never panics except [Session.run]
+
   // A win is announced exactly when the game is won, and the answer ends with it.
   claim (story.victory called) == @game.is_won()
   claim every story.victory returned announcement { result.ends_with(announcement) }
