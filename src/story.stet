@@ -35,6 +35,8 @@ pub fn status(game: Game) -> Text {
 }
 
 pub fn opening(game: Game, seed: Int) -> Text {
+  claim never panics
+
   target = game.puzzle.target()
   """
     ONE LETTER, MORE DUCKS (seed {seed})
