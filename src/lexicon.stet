@@ -54,6 +54,7 @@ spec fn entries_of(contents: [u8]) -> [[u8]] {
 // Reads words that are separated by whitespace.
 pub fn Lexicon.parse(contents: [u8]) -> Lexicon {
   claim never panics
+  claim terminates
 
   spec entries = entries_of(contents)
   claim every word in result.words {

@@ -162,6 +162,7 @@ fn best_draft(rules: Rules, flock: Flock, par: Par, edit rng: random.Rng) -> Dra
 pub fn deal(take lexicon: Lexicon, seed: Int, par: Par) -> Puzzle {
   // The exceptions are for overflow in the count of visited words, which would take 2^63 visits.
   claim never panics except [best_draft, prelude.Slice.sum]
+  claim terminates
 
   // A list is refused only if no puzzle could be made from it.
   claim if fails {

@@ -73,6 +73,7 @@ pub fn Search.deepen(edit self, rules: Rules) -> Bool {
   claim never panics
   claim is_explored(rules, @layers, old @layers.size) and is_traceable(rules, @layers)
   claim @layers.size == old @layers.size + if result { 1 } else { 0 }
+  claim if result { not @layers[@layers.size - 1].is_empty() }
   claim every depth in 0..old @layers.size { identical(@layers[depth], (old @layers)[depth]) }
 
   layer = next_layer(rules, @layers[@depth()], edit @seen)
@@ -265,11 +266,15 @@ fn shortest_words(rules: Rules, from: Rung, to: Rung) -> List<Text>? {
   var search = Search.new(start, from.flock)
   while not search.reaches(search.depth(), target, to.flock) {
     invariant not is_within(search.layers, search.depth() - 1, target, to.flock)
+    decreases unseen(search.seen, place_count(rules))
 
+    spec earlier = search
     if not search.deepen(rules) {
       proof unreached_is_dead_end(rules, search.layers, from, to)
       return none
     }
+
+    proof new_layer_leaves_fewer(rules, earlier, search)
   }
 
   proof unreached_is_further(rules, search.layers, from, to, search.depth())
@@ -280,6 +285,7 @@ fn shortest_words(rules: Rules, from: Rung, to: Rung) -> List<Text>? {
 pub fn shortest_ladder(rules: Rules, from: Rung, to: Rung) -> List<Rung>? {
   proved require ladder.is_sound(rules, from)
   claim never panics
+  claim terminates
   claim if result is some(rungs) { ladder.joins(rules, rungs, from, to) }
   claim if result is some(rungs) { ladder.takes_at_least(rules, from, to, rungs.size - 1) }
   claim if result is none { ladder.is_dead_end(rules, from, to) }

@@ -89,6 +89,7 @@ pub fn Session.answer(edit self, line: [u8]) -> Text {
 
   // The exception is for overflow in the count of hints, which would take 2^56 of them.
   claim never panics except [Session.run]
+  claim terminates
 
   // A win is announced exactly when the game is won, and the answer ends with it.
   claim (story.victory called) == @game.is_won()

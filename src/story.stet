@@ -36,6 +36,7 @@ pub fn status(game: Game) -> Text {
 
 pub fn opening(game: Game, seed: Int) -> Text {
   claim never panics
+  claim terminates
 
   target = game.puzzle.target()
   """

@@ -1,4 +1,4 @@
-// Why the search misses no ladder, and so finds a shortest one.
+// Why the search misses no ladder, and so finds a shortest one, and why it ends.
 part of search
 
 pub spec fn has_flock(flocks: Flocks, flock: Flock) -> Bool { flocks & (u64(1) << flock) != 0 }
@@ -148,4 +148,50 @@ proof fn unreached_is_dead_end(rules: Rules, layers: [Layer], from: Rung, to: Ru
       keeps_up(rules, layers, layers.size, other.rungs, other.rungs.size - 1)
     }
   }
+}
+
+// A place is a word with a flock. Places are numbered by word, and then by flock.
+const places_per_word = ducks.max_room + 1
+
+spec fn place_count(rules: Rules) -> Int { rules.lexicon.words.size * places_per_word }
+
+spec fn has_place(layer: Layer, place: Int) -> Bool {
+  any word: WordId, flock: Flock {
+    place == word * places_per_word + flock and holds(layer, word, flock)
+  }
+}
+
+// How many of the first `count` places haven't been seen.
+spec fn unseen(seen: Layer, count: Int) -> Int {
+  if count <= 0 { return 0 }
+  unseen(seen, count - 1) + if has_place(seen, count - 1) { 0 } else { 1 }
+}
+
+proof fn seeing_leaves_fewer(before: Layer, after: Layer, fresh: Int, count: Int) {
+  require every word: WordId, flock: Flock {
+    if holds(before, word, flock) { holds(after, word, flock) }
+  }
+
+  require has_place(after, fresh) and not has_place(before, fresh)
+  claim 0 <= unseen(after, count) <= unseen(before, count)
+  claim if fresh < count { unseen(after, count) < unseen(before, count) }
+
+  if count > 0 { seeing_leaves_fewer(before, after, fresh, count - 1) }
+}
+
+// Each layer has a place that no earlier one has, so the search runs out of places.
+proof fn new_layer_leaves_fewer(rules: Rules, earlier: Search, later: Search) {
+  depth = earlier.layers.size
+
+  require later.layers.size == depth + 1
+  require every at in 0..depth { identical(later.layers[at], earlier.layers[at]) }
+  require is_tidy(rules, later.layers[depth]) and not later.layers[depth].is_empty()
+
+  claim 0 <= unseen(later.seen, place_count(rules)) < unseen(earlier.seen, place_count(rules))
+
+  word = later.layers[depth].keys()[0]
+  flock = members(later.layers[depth][word])[0]
+  prove holds(later.layers[depth], word, flock)
+  prove holds(later.seen, word, flock) and not holds(earlier.seen, word, flock)
+  seeing_leaves_fewer(earlier.seen, later.seen, word * places_per_word + flock, place_count(rules))
 }
