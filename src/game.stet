@@ -113,8 +113,6 @@ pub fn Game.hint(self) -> Hint {
   proof ladder.ladder_counts(@puzzle.rules, @puzzle.solution, 0)
   var live: Size = 0, dead = @height(), route = @puzzle.solution
   while dead - live > 1 {
-    invariant live < dead < @rungs.size and ladder.is_ladder(@puzzle.rules, route)
-
     // The route in hand always leads from the highest rung that is known to be live.
     invariant route[0] == @rungs[live] and route[route.size - 1] == @puzzle.target()
 

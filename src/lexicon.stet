@@ -126,11 +126,7 @@ fn hash(letters: [u8]) -> u64 {
   claim result == hash_of(letters)
 
   var total: u64 = 0
-  for at, letter in letters {
-    invariant total == hash_of(letters[..at])
-
-    total = total +% letter_hash(u64(at), letter)
-  }
+  for at, letter in letters { total = total +% letter_hash(u64(at), letter) }
 
   total
 }

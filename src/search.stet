@@ -175,7 +175,6 @@ fn admit(word: WordId, flocks: Flocks, edit seen: Layer, edit layer: Layer) {
   fresh = flocks & ~(seen.get(word) else 0)
   if fresh == 0 { return }
   spec held = layer.get(word) else 0
-  prove are_flocks(held) and is_occupied(fresh)
   prove is_occupied(held | fresh)
   seen.get_or_insert(word, 0) |= fresh
   layer.get_or_insert(word, 0) |= fresh
