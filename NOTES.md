@@ -6,9 +6,12 @@
 - **Must par be the shortest ladder?** The spec only asks for a real one. It's the shortest, so par
   can be matched and never beaten.
 - **May a ladder use a word twice?** It may, since coming back with another flock is real progress.
-- **How long should a deal look for a puzzle whose obvious ladder fails?** It settles for its best
-  once its searches have visited 200,000 words, so a huge list with very few such puzzles may get a
-  plain one, with no warning.
+- **How long should a deal look for the wanted par, and for a puzzle whose obvious ladder fails?** It
+  settles for its best once its searches have visited 200,000 words. So `--seed 1 --par 20` gets par
+  16, with a warning, though the built-in list has a puzzle of 20 in that room. And a huge list with
+  very few misleading puzzles may get a plain one, with no warning.
+- **Should a slow deal or hint give up, or say that it's working?** It does neither. A search is
+  never cut short, since par and hints have to be shortest.
 - **Which alphabet?** Only a to z, because the spec doesn't say which other letters are vowels.
 
 ## What must always hold
@@ -34,4 +37,5 @@
 - Rungs that were taken back don't count against par. Hints are counted at the end, but cost nothing.
 - Commands begin with a slash, so `hint` and `undo` can be rungs. A blank line shows where you are.
 - A run is one puzzle. It exits with 0 after a win, `/solve`, `/quit` or the end of input, and with
-  2 for a bad option, input that can't be read, or a list with no two words one edit apart.
+  2 for a bad option, input that can't be read, or a list with no two words one edit apart. It exits
+  with 101 if its output can't be written.

@@ -29,9 +29,12 @@ the last, or would take the flock below zero or beyond what the room holds.
 
 The built-in list has about 2,450 everyday words of two to four letters. A supplied list has words
 of any length, separated by spaces or lines, in either case. An entry with anything but the letters
-a to z is skipped. A list of 500,000 entries usually deals in under a second, but asking for a par
-far beyond a list's reach searches all of it, which can take seconds, or minutes if the list is
-nearly every possible spelling.
+a to z is skipped. A list of 500,000 entries usually deals in under a second. But a high par, or a
+hint after you've wandered far, may search all of it. That can take 10 to 20 seconds, or minutes if
+the list is nearly every possible spelling.
+
+If no puzzle of your par turns up, you get a shorter one and a warning. On the built-in list, that
+begins to happen at about par 15.
 
 ## What's proved
 These hold for every word list, seed and typed line.
@@ -41,35 +44,35 @@ These hold for every word list, seed and typed line.
 - **The flock** doubles, grows or shrinks by exactly the effect that was dealt to that kind of slip.
   Every edit is of just one kind, which the claims define from its letters. The flock always fits
   the room, and is never below zero.
-- **A word** that keeps those rules is always accepted, and a refused word changes nothing. The
-  moves that are found for `/moves` are just those words. No command but `/undo` and `/restart`
+- **A word** that keeps those rules is always accepted, and the moves that are found for `/moves`
+  are just those words. A refused word changes nothing, and the reason that's found for it is true.
+- **`/undo`** takes back one rung, and **`/restart`** takes back all of them. No other command
   changes your ladder.
 - **A win** is announced exactly when your top rung has both the target word and the target flock.
   Play stops then, or at `/solve`, `/quit` or the end of input, and otherwise only if input can't be
-  read. Each answer is printed, once.
+  read. Until then, each line is answered, and each answer is printed once.
 - **A deal** has one doubling, three different additions and three different removals, of 1 to 5
   ducks, a room for 18 to 30, and a starting flock of 5 to 9. The charm is never the starting word.
   A list is refused only if no two of its words are one edit apart.
 - **Par** is the length of a real ladder to both targets, and no ladder is shorter. It's never above
   the par that you asked for.
-- **A hint's ladder** is a shortest one to both targets. It takes back only rungs from which no
-  ladder of any length would win.
+- **`/hint`** finds a shortest way to both targets from your ladder as it stands. It takes back only
+  rungs from which no ladder of any length would win.
+- **No crash or endless search** can happen while the list is split into words, a puzzle is dealt and
+  shown, or a line is answered. That leaves out running out of memory, and overflow in the counts of
+  hints and of searched words. It doesn't say how long a search takes.
 
-The proofs are about values, and stop where those are put into words. They also say nothing about a
-call that panics or never ends.
-
-## What's checked as it runs
-Par's ladder and each hint's are replayed through the referee, and a refusal would stop the program.
-It's proved that the referee accepts whatever the search returns. Indexes, sums and the search's way
-back through its layers are checked too, and it's only tested that those checks pass.
+The proofs are about values, and stop where those are put into words.
 
 ## What's only tested
 - All the wording, including the numbers in it. The opening and `/rules` are compared with fixed
   text, and are also read back as a player would read them, for generated rooms and deals.
 - That a seed keeps its puzzle. A dozen deals are pinned, including seed 3 above.
-- That a deal is as long as the list allows, and that the obvious ladder fails where it can. This is
-  compared with a slow, separate model on small lists, and checked for some seeds on the built-in one.
+- That you get the par that you asked for, and that the obvious ladder fails. On small lists, a slow,
+  separate model shows that a deal does both wherever it can. On a larger list, the built-in one
+  included, a deal stops looking after a while, and only some seeds are checked.
+- That a word is compared only with those that might be its neighbors, which keeps a deal quick.
 - Reading options and files, trimming a typed line and folding its case, and the exit codes.
-- That each command runs the right code and shows the right thing.
+- That `/moves`, `/ladder`, `/rules`, `/solve` and `/help` each show the right thing.
 
 That model also checks par, hints, dead ends and every word's neighbors on the built-in list.
