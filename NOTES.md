@@ -1,18 +1,10 @@
 # Notes
 
 ## Open questions
-- **Is a slip that would overfill the room, or send away more ducks than there are, refused or cut
-  short?** It's refused, and costs nothing. Cutting it short would make the dealt effects untrue.
-- **Must par be the shortest ladder?** The spec only asks for a real one. It's the shortest, so par
-  can be matched and never beaten.
-- **May a ladder use a word twice?** It may, since coming back with another flock is real progress.
-- **How long should a deal look for the wanted par, and for a puzzle whose obvious ladder fails?** It
-  settles for its best once its searches have visited 200,000 words. So `--seed 1 --par 20` gets par
-  16, with a warning, though the built-in list has a puzzle of 20 in that room. And a huge list with
-  very few misleading puzzles may get a plain one, with no warning.
-- **Should a slow deal or hint give up, or say that it's working?** It does neither. A search is
-  never cut short, since par and hints have to be shortest.
-- **Which alphabet?** Only a to z, because the spec doesn't say which other letters are vowels.
+- **What if two runs use one save at the same time?** The first to change it goes on. The other's
+  next change can't be saved, so it says so and exits with 2. Saving it would erase answered lines.
+- **Which name does the report give a list that was resumed under another?** The one given to this
+  run, since the old one may no longer deal anything.
 
 ## What must always hold
 1. Every rung of my ladder is a listed word, exactly one edit from the last.
@@ -23,8 +15,19 @@
 6. A hint never leads me astray: it's the next rung of a shortest ladder to both targets.
 7. The same seed, par and words give me the same puzzle.
 8. The opening and `/rules` tell me the true targets, par, room and effects.
+9. However I stop, even by killing the program, I resume with every answered line kept, and play
+   goes on as if I had never left. Stopping never gains or loses me a mark.
+10. My total is the sum of what my finished lessons earned, each counted once. Only a win at par
+    without hints earns 10.
+11. When a hint sends me back for par, par can be made from there, and from no higher rung of my
+    ladder.
 
 ## Other rules
+### A puzzle
+- A slip that would overfill the room, or send away more ducks than there are, is refused.
+- Par is the shortest ladder, so it can be matched and never beaten.
+- A ladder may use a word twice.
+- The letters are a to z.
 - There are seven kinds of slip: changing a vowel for a vowel, a consonant for a consonant, or one
   for the other, and adding or dropping a vowel or a consonant. Y is a consonant. Swapping two
   letters is two edits.
@@ -32,10 +35,42 @@
   ducks. The room holds 18 to 30 ducks, and the flock starts at 5 to 9.
 - The charm is never the starting word. Where the list allows it and par is above 1, a shorter
   ladder reaches the charm with the wrong flock.
-- If no puzzle of the wanted par turns up, the longest one found is dealt, with a warning.
+- A deal settles for its best once its searches have visited 200,000 words. If no puzzle of the
+  wanted par has turned up, the longest one found is dealt, with a warning. If none whose obvious
+  ladder fails has, a plain one is dealt, with no warning.
+- A slow deal or hint finishes silently. It never gives up, or says that it's working.
 - The right word with the wrong flock is an ordinary rung, and play goes on.
-- Rungs that were taken back don't count against par. Hints are counted at the end, but cost nothing.
+- Rungs that were taken back don't count against par. Hints are counted at the end, and cost
+  nothing outside lessons.
+- If following a hint would finish over par, it adds a line with the fewest rungs to take back, from
+  the present top, so that par can still be made.
 - Commands begin with a slash, so `hint` and `undo` can be rungs. A blank line shows where you are.
-- A run is one puzzle. It exits with 0 after a win, `/solve`, `/quit` or the end of input, and with
-  2 for a bad option, input that can't be read, or a list with no two words one edit apart. It exits
-  with 101 if its output can't be written.
+- Without lessons, a run is one puzzle, and exits with 0 after a win or `/solve`. Any run exits with
+  0 after `/quit` or the end of input, and with 2 for a bad option, input that can't be read, or a
+  list with no two words one edit apart. It exits with 101 if its output can't be written.
+
+### Lessons
+- `--lessons` takes 1 to 12. Lesson 1 has the seed and par given, with par 2 by default. Each later
+  one adds one to both, and is just what those options deal alone, with any warning. It's refused at
+  the start if either would go out of range.
+- Each opening follows a line with the lesson's number and the marks so far. A win or `/solve` ends
+  the lesson, says what it earned and opens the next. After the last, the report is printed and the
+  run exits with 0.
+- A win earns 10, less 1 for each rung over the dealt par and 2 for each `/hint` in that lesson, but
+  at least 1. `/solve` earns 0. `/undo` and `/restart` are free, and refund no hints.
+- `/report` exists only in lessons. It gives the options that deal the apprenticeship again, a line
+  for each finished lesson, and the total, out of 10 for each of those.
+
+### A saved place
+- Nothing is written without `--save`. A new save needs `--lessons`, and is written before the first
+  opening.
+- Each change is saved before its answer is printed. If that fails, the run says so and exits with
+  2, without the answer. A line that changes nothing writes nothing.
+- `/quit` and the end of input leave a lesson unfinished. Resuming prints its line, any warning and
+  its opening, on the top rung. A finished apprenticeship prints only its report.
+- On resuming, `--lessons`, `--seed` and `--par` may be left out, and are refused if they differ
+  from how it began. A supplied list must be given again, and any list must have the same words.
+  Its name, order, case, repeats and skipped entries don't matter.
+- A save is refused if it's empty, cut short or not a save, or if any lesson's ladder breaks the
+  rules or goes on past a win.
+- A refusal gives its reason on standard error, exits with 2 and leaves the file untouched.
