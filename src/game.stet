@@ -83,10 +83,10 @@ pub fn Game.moves(self) -> List<Rung> {
 // the player.
 pub data Hint { undo: Size, route: List<Rung> }
 
-fn Game.route_from(self, height: Size) -> List<Rung>? {
+fn Game.route_from(self, height: Size, max_height: Size? = none) -> List<Rung>? {
   proved require height < @rungs.size
 
-  search.shortest_ladder(@puzzle.rules, @rungs[height], @puzzle.target())
+  search.shortest_ladder(@puzzle.rules, @rungs[height], @puzzle.target(), max_height)
 }
 
 // Takes back as few rungs as it can, and then takes the shortest way.
@@ -130,4 +130,65 @@ pub fn Game.hint(self) -> Hint {
 
   proof ladder.dead_ends_stay_dead(@puzzle.rules, @rungs, @puzzle.target(), dead)
   Hint { undo: @height() - live, route }
+}
+
+// Taking back `undo` rungs leaves the player on `rung`.
+pub data Retreat { undo: Size, rung: Rung }
+
+// Some ladder from the rung at this height wins without going over par.
+spec fn can_make_par(game: Game, height: Int) -> Bool {
+  0 <= height < game.rungs.size
+    and not ladder.takes_at_least(
+      game.puzzle.rules,
+      game.rungs[height],
+      game.puzzle.target(),
+      game.puzzle.par() - height + 1,
+    )
+}
+
+// Returns the fewest rungs to take back so that par can still be made, or none if following the
+// hint makes it.
+pub fn Game.retreat_for_par(self, advice: Hint) -> Retreat? {
+  // These come from the claims of `hint`.
+  proved require advice.undo < @rungs.size and advice.route.size > 0
+  proved require ladder.takes_at_least(
+    @puzzle.rules,
+    @rungs[@height() - advice.undo],
+    @puzzle.target(),
+    advice.route.size - 1,
+  )
+
+  claim never panics
+  claim (result is none) == (@height() - advice.undo + advice.route.size - 1 <= @puzzle.par())
+  claim if result is some(retreat) {
+    advice.undo < retreat.undo <= @height() and retreat.rung == @rungs[@height() - retreat.undo]
+  }
+
+  // Par can be made from there, and from no higher rung.
+  claim if result is some(retreat) { can_make_par(self, @height() - retreat.undo) }
+  claim if result is some(retreat) {
+    every height in @rungs.size - retreat.undo..@rungs.size { not can_make_par(self, height) }
+  }
+
+  par = @puzzle.par()
+  hinted = @height() - advice.undo
+  if hinted + advice.route.size - 1 <= par { return none }
+
+  // Once a rung has lost par, so has every rung above it, so bisect for the highest that hasn't.
+  proof ladder.ladder_counts(@puzzle.rules, @puzzle.solution, par + 1)
+  var kept: Size = 0, lost = min(hinted, par + 1)
+  while lost - kept > 1 {
+    invariant kept < lost <= min(hinted, par + 1)
+    invariant can_make_par(self, kept) and not can_make_par(self, lost)
+
+    middle = (kept + lost) / 2
+    if @route_from(middle, max_height: par - middle) is none {
+      lost = middle
+    } else {
+      kept = middle
+    }
+  }
+
+  proof ladder.detours_stay_long(@puzzle.rules, @rungs, @puzzle.target(), lost, par + 1)
+  Retreat { undo: @height() - kept, rung: @rungs[kept] }
 }

@@ -79,6 +79,30 @@ test "after any play, a hint undoes the least and wins the soonest" (
   expect game.is_won()
 }
 
+test "after any play, a hint that misses par sends me back to the highest rung that makes it" (
+  seed: Int,
+  left_out: u16,
+  actions: List<Action>,
+) {
+  game = played(seed, left_out, actions)
+  expect_retreat(game, game.rungs.filter_map(rung => model_distance(game, rung)))
+}
+
+// `distances` has the model's rungs to the target from each rung that isn't a dead end.
+fn expect_retreat(game: Game, distances: [Int]) {
+  var highest = 0
+  for height, distance in distances {
+    if height + distance == game.puzzle.par() { highest = height }
+  }
+
+  retreat = game.retreat_for_par(game.hint())
+  if highest == distances.size - 1 {
+    expect retreat is none
+  } else {
+    expect retreat == Retreat { undo: game.height() - highest, rung: game.rungs[highest] }
+  }
+}
+
 test "after any play, the moves are all that the model allows" (
   seed: Int,
   left_out: u16,
@@ -125,5 +149,6 @@ test "on the built-in list too, hints are shortest and dead ends are real" {
     hint = game.hint()
     expect hint.undo == game.rungs.size - distances.size
     expect hint.route.size - 1 == distances.last()
+    expect_retreat(game, distances)
   }
 }

@@ -144,6 +144,29 @@ pub proof fn dead_ends_stay_dead(rules: Rules, rungs: [Rung], target: Rung, dead
   }
 }
 
+// If every way to the target by one rung of a ladder has this height in all, so has every way by a
+// rung above it.
+pub proof fn detours_stay_long(rules: Rules, rungs: [Rung], target: Rung, at: Int, height: Int) {
+  require is_ladder(rules, rungs) and 0 <= at < rungs.size
+  require takes_at_least(rules, rungs[at], target, height - at)
+  claim every above in at..rungs.size {
+    takes_at_least(rules, rungs[above], target, height - above)
+  }
+
+  decreases rungs.size - at
+
+  if at + 1 < rungs.size {
+    prove every onward: Route {
+      if joins(rules, onward.rungs, rungs[at + 1], target) { onward.rungs.size > height - at - 1 }
+    } by {
+      longer = Route { rungs: [rungs[at]] + onward.rungs }
+      prove joins(rules, longer.rungs, rungs[at], target)
+    }
+
+    detours_stay_long(rules, rungs, target, at + 1, height)
+  }
+}
+
 // A ladder is one of those that `is_dead_end` and `takes_at_least` speak of.
 pub proof fn ladder_counts(rules: Rules, rungs: [Rung], height: Int) {
   require is_ladder(rules, rungs)

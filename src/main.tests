@@ -49,6 +49,17 @@ test "seed 3 is the puzzle in README.md, and plays as it says" with scenarios {
   })
 }
 
+test "a hint that would finish over par says how far back par is" with scenarios {
+  with_tool(() => {
+    expect run_command("--seed 3", input: "beat\nbear\n/hint\n").stdout
+      .ends_with("You can finish in 2 rungs. First say EAR, for 16 ducks.\"\n\n")
+    expect run_command("--seed 3", input: "beat\nbear\ngear\near\n/hint\n").stdout.ends_with("""
+      The eldest duck mutters: "You can finish in 5 rungs. First say BEAR, for 11 ducks."
+      For par, undo 2 rungs, to BEAR with 12 ducks.\n\n
+      """)
+  })
+}
+
 test "each line is answered before the next is typed" with scenarios {
   with_tool(() => {
     process = start_command("--seed 1")

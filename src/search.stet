@@ -255,17 +255,24 @@ pub fn Search.words_to(self, rules: Rules, depth: Int, word: WordId, flock: Floc
   words.reversed()
 }
 
-fn shortest_words(rules: Rules, from: Rung, to: Rung) -> List<Text>? {
+fn shortest_words(rules: Rules, from: Rung, to: Rung, max_height: Size?) -> List<Text>? {
   claim if result is some(words) { ladder.leads(rules, from, words, to) }
   claim if result is some(words) { ladder.takes_at_least(rules, from, to, words.size) }
-  claim if result is none { ladder.is_dead_end(rules, from, to) }
+  claim if result is some(words) and max_height is some(most) { words.size <= most }
+  claim if result is none { is_beyond(rules, from, to, max_height) }
 
   target = try rules.lexicon.find(to.word)
   start = try rules.lexicon.find(from.word)
   var search = Search.new(start, from.flock)
   while not search.reaches(search.depth(), target, to.flock) {
     invariant not is_within(search.layers, search.depth() - 1, target, to.flock)
+    invariant if max_height is some(most) { search.depth() <= most }
     decreases unseen(search.seen, place_count(rules))
+
+    if search.depth() == max_height {
+      proof unreached_is_further(rules, search.layers, from, to, search.depth() + 1)
+      return none
+    }
 
     spec earlier = search
     if not search.deepen(rules) {
@@ -280,16 +287,29 @@ fn shortest_words(rules: Rules, from: Rung, to: Rung) -> List<Text>? {
   search.words_to(rules, search.depth(), target, to.flock)
 }
 
-// Returns a shortest ladder between the rungs, including both, or none if there isn't one.
-pub fn shortest_ladder(rules: Rules, from: Rung, to: Rung) -> List<Rung>? {
+// No ladder joins the rungs within this height, or at all if there's no limit.
+pub spec fn is_beyond(rules: Rules, from: Rung, to: Rung, max_height: Size?) -> Bool {
+  most = max_height else return ladder.is_dead_end(rules, from, to)
+  ladder.takes_at_least(rules, from, to, most + 1)
+}
+
+// Returns a shortest ladder between the rungs, including both, or none if there isn't one. With
+// `max_height`, it looks only that many rungs ahead.
+pub fn shortest_ladder(
+  rules: Rules,
+  from: Rung,
+  to: Rung,
+  max_height: Size? = none,
+) -> List<Rung>? {
   proved require ladder.is_sound(rules, from)
   claim never panics
   claim terminates
   claim if result is some(rungs) { ladder.joins(rules, rungs, from, to) }
   claim if result is some(rungs) { ladder.takes_at_least(rules, from, to, rungs.size - 1) }
-  claim if result is none { ladder.is_dead_end(rules, from, to) }
+  claim if result is some(rungs) and max_height is some(most) { rungs.size - 1 <= most }
+  claim if result is none { is_beyond(rules, from, to, max_height) }
 
-  words = try shortest_words(rules, from, to)
+  words = try shortest_words(rules, from, to, max_height)
   rungs = rules.climb(from, words) catch _ { panic("the search only takes allowed steps") }
   if rungs[rungs.size - 1] != to { panic("the search ends at its target") }
   rungs

@@ -32,6 +32,11 @@ test "a ladder is found whenever the model has one, and is as short" (seed: Int,
   for flock in 0..=room.capacity {
     found = shortest_ladder(rules, start, Rung { word, flock })
     expect found.map(rungs => rungs.size - 1) == distances.get((word, flock))
+
+    max_height = rng.below(6)
+    is_near = distances.get((word, flock)) is some(distance) and distance <= max_height
+    expect shortest_ladder(rules, start, Rung { word, flock }, max_height)
+      == if is_near { found } else { none }
   }
 }
 

@@ -41,7 +41,8 @@ fn Session.run(edit self, command: Command) -> Text {
     :moves => story.moves(@game)
     :hint => {
       @hints += 1
-      story.hint(@game.hint())
+      advice = @game.hint()
+      story.hint(advice, @game.retreat_for_par(advice))
     }
     :undo => if @game.undo() { story.status(@game) } else { "There's no rung to take back." }
     :restart => {
@@ -122,7 +123,15 @@ pub fn Session.answer(edit self, line: [u8]) -> Text {
   // A hint is about the ladder as it stands, and is passed on as it was found.
   claim (story.hint called) == (entry == "/hint")
   claim before Game.hint(game) { identical(game, (old self).game) }
-  claim before story.hint(advice) { last Game.hint returned found and advice == found }
+  claim before story.hint(advice, _) { last Game.hint returned found and advice == found }
+  claim before Game.retreat_for_par(game, advice) {
+    identical(game, (old self).game) and last Game.hint returned found and advice == found
+  }
+
+  claim before story.hint(_, for_par) {
+    last Game.retreat_for_par returned found and for_par == found
+  }
+
   claim every story.hint returned words { result == words }
 
   typed = normalized(line)

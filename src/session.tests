@@ -136,3 +136,15 @@ test "a dead end's hint counts the rungs back, and the rungs on from there" {
     Then say HAT, for 2 ducks. You can finish in 2 rungs from there."
     """
 }
+
+test "at a dead end, the way back to par is counted from the top, and not from the way out" {
+  rules = fixtures.small_rules("at cat hat hit")
+  puzzle = Puzzle.new(rules, Rung { word: "cat", flock: 3 }, ["hat", "hit"])
+  var session = Session.new(Game.new(puzzle))
+  for word in ["at", "cat"] { _ = session.answer(word) }
+  expect session.answer("/hint") == """
+    The eldest duck sighs: "This is a dead end. Undo 1 rung, to AT with 0 ducks.
+    Then say HAT, for 4 ducks. You can finish in 2 rungs from there."
+    For par, undo 2 rungs, to CAT with 3 ducks.
+    """
+}

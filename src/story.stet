@@ -1,7 +1,7 @@
 // All that the game says to the player about a puzzle. No text here ends with a newline.
 import unicode
 import ./ducks { Effect, Room }
-import ./game { Game, Hint }
+import ./game { Game, Hint, Retreat }
 import ./ladder { Refusal, Rung }
 import ./slips { Slip }
 
@@ -122,7 +122,7 @@ pub fn moves(game: Game) -> Text {
   "From {place(game.top())}, you can say:\n{unicode.format_table(rows, []).trim_end()}"
 }
 
-pub fn hint(advice: Hint) -> Text {
+fn next_step(advice: Hint) -> Text {
   require advice.route.size >= 2
   proved require advice.route.size >= 2
 
@@ -132,6 +132,13 @@ pub fn hint(advice: Hint) -> Text {
 
   back = "Undo {rung_count(advice.undo)}, to {place(advice.route[0])}"
   "The eldest duck sighs: \"This is a dead end. {back}.\nThen {next}. {left} from there.\""
+}
+
+pub fn hint(advice: Hint, for_par: Retreat?) -> Text {
+  proved require advice.route.size >= 2
+
+  retreat = for_par else return next_step(advice)
+  "{next_step(advice)}\nFor par, undo {rung_count(retreat.undo)}, to {place(retreat.rung)}."
 }
 
 pub fn surrender(game: Game) -> Text {
