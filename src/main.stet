@@ -1,19 +1,24 @@
 import cli
 import io
+import ./apprenticeship { Apprenticeship, LessonCount, Plan }
 import ./game { Game }
 import ./lexicon { Lexicon }
-import ./puzzle { Par }
+import ./puzzle { Par, Puzzle }
 import ./session { Session }
 import ./story
 
 // A word ladder in which every slip of the tongue changes the number of ducks in the room.
 data Options {
-  seed: Int?,        // which puzzle to deal; a random one if it's left out
-  par: Par = 4,      // how many rungs the shortest ladder should have
+  seed: Int?,  // which puzzle to deal; a random one if it's left out
+  par: Par?,  // how many rungs the shortest ladder should have (4 by default, or 2 in lesson 1)
   words: cli.File?,  // a word list to use in place of the built-in one
+  lessons: LessonCount?,  // play this many puzzles for marks, each a rung longer than the last
 }
 
 Options is cli.Cli { words as "--words FILE" }
+
+const puzzle_par = 4
+const first_lesson_par = 2
 
 // A random seed is kept short, so that it's easy to pass on to a friend.
 const random_seeds = 1_000_000
@@ -53,23 +58,58 @@ fn play(edit session: Session) {
   }
 }
 
-fn main() -> u8 {
-  options = cli.read<Options>("ducks") catch e { return cli.report(e) }
-  lexicon = read_lexicon(options.words) catch e { return io.report(2, "ducks: {e}") }
-  seed = options.seed else Random.below(random_seeds)
-  dealt = puzzle.deal(lexicon, seed, options.par) catch _ {
-    return io.report(2, "ducks: no two words in the list are one letter apart")
+fn warn_if_lowered(dealt: Puzzle, wanted: Par) {
+  if dealt.par() < wanted {
+    io.print_error("ducks: found no puzzle with par {wanted}, so this one has par {dealt.par()}")
   }
+}
 
-  if dealt.par() < options.par {
-    io.print_error(
-      "ducks: found no puzzle with par {options.par}, so this one has par {dealt.par()}"
-    )
-  }
-
-  game = Game.new(dealt)
+fn play_puzzle(take lexicon: Lexicon, seed: Int, par: Par) {
+  game = Game.new(puzzle.deal(lexicon, seed, par))
+  warn_if_lowered(game.puzzle, par)
   Console.print("{story.opening(game, seed)}\n")
   var session = Session.new(game)
-  play(edit session) catch e { return io.report(2, "ducks: {e}") }
+  play(edit session)
+}
+
+// Plays the lessons in turn, until they're all finished or the player leaves.
+fn serve(edit course: Apprenticeship) {
+  var input = io.stdin()
+  while not course.is_complete() {
+    course.open_lesson()
+    session = course.session else panic("a lesson is open")
+    warn_if_lowered(session.game.puzzle, course.par())
+    Console.print("{course.heading()}\n{story.opening(session.game, course.seed())}\n")
+
+    while course.is_playing() and input.read_line() is some(line) {
+      Console.print("{course.answer(line)}\n")
+    }
+
+    if course.session is not none { return }
+  }
+}
+
+// The last lesson's seed or par would be too large.
+data OutOfRange {}
+
+fn run(options: Options) {
+  lexicon = read_lexicon(options.words)
+  seed = options.seed else Random.below(random_seeds)
+  lessons = options.lessons else return play_puzzle(lexicon, seed, options.par else puzzle_par)
+  plan = Plan.checked(lessons, seed, options.par else first_lesson_par) else fail OutOfRange {}
+  var course = Apprenticeship.new(plan, lexicon)
+  serve(edit course)
+}
+
+fn main() -> u8 {
+  options = cli.read<Options>("ducks") catch e { return cli.report(e) }
+  run(options) catch e {
+    return match e {
+      io.Error(reason) => io.report(2, "ducks: {reason}")
+      puzzle.NoLadder(_) => io.report(2, "ducks: no two words in the list are one letter apart")
+      OutOfRange(_) => io.report(2, "ducks: the last lesson's seed or par would be out of range")
+    }
+  }
+
   0
 }

@@ -5,7 +5,12 @@ fn with_tool(scene: fn()) {
   scenarios.run(
     main,
     autostart: false,
-    files: [("pond", "Quack\nquick\nduck's\n"), ("apart", "duck goose"), ("empty", "")],
+    files: [
+      ("pond", "Quack\nquick\nduck's\n"),
+      ("apart", "duck goose"),
+      ("empty", ""),
+      ("pair", "cat cot"),
+    ],
     scene,
   )
 }
@@ -125,5 +130,93 @@ test "a bad option is refused" with scenarios {
   with_tool(() => {
     result = run_command(arguments)
     expect result.exit_code == 2 and result.stdout == ""
+  })
+}
+
+// Lesson 1 is BET with 8 to GEAR with 15, and lesson 2 is YUCK with 8 to BAND with 18.
+const two_lessons = "--lessons 2 --seed 3 --par 4"
+
+// Returns the entries, one on each line.
+fn typed(entries: Str) -> Text { entries.words().map(entry => "{entry}\n").join("") }
+
+test "each lesson is the puzzle that its options deal alone, and ends with its marks"
+    with scenarios {
+  with_tool(() => {
+    first = typed("beat bear gear /hint /undo ear gear")
+    alone = run_command("--seed 3", input: first).stdout
+    expect alone.contains("for 12 ducks.\"\nFor par, undo 1 rung, to BEAR with 12 ducks.\n")
+    expect run_command(two_lessons, input: "{first}/solve\n") == CommandResult {
+      stdout: "Lesson 1 of 2. Marks so far: 0.\n"
+        + alone
+        + "Lesson 1 earns 8 of 10 marks.\n\n"
+        + "Lesson 2 of 2. Marks so far: 8.\n"
+        + run_command("--seed 4 --par 5", input: "/solve\n").stdout
+        + "Lesson 2 earns 0 of 10 marks.\n\n",
+    }
+  })
+}
+
+test "rungs over par and hints cost marks, in their own lesson only" with scenarios {
+  (before, earned) = each(("", 8), ("/hint /hint /hint /hint /hint /restart", 1))
+  with_tool(() => {
+    input = typed("{before} bee bet beet beat bear gear buck back bank ban band")
+    screen = run_command(two_lessons, input: input).stdout
+    expect screen.contains("Lesson 1 earns {earned} of 10 marks.")
+    expect screen.contains("Lesson 2 earns 10 of 10 marks.")
+  })
+}
+
+test "the first lesson has par 2 by default, and the next has 3" with scenarios {
+  with_tool(() => {
+    screen = run_command("--lessons 2 --seed 3", input: "/solve\n").stdout
+    (first, some(second)) = screen.cut_text("Lesson 2 of 2.") else panic("lesson 2 opens")
+    expect first.contains("Par is 2 rungs.") and second.contains("Par is 3 rungs.")
+    expect first.contains("BET with 8 ducks. You need BEST with 17 ducks.")
+    expect second.contains("YUCK with 8 ducks. You need PACK with 5 ducks.")
+  })
+}
+
+test "each lesson gives its own warning, and is marked against the par that it got" with scenarios {
+  with_tool(() => {
+    result = run_command("--lessons 2 --seed 1 --words pair", input: "cot\n")
+    expect result.stdout.contains("Lesson 1 earns 10 of 10 marks.")
+    expect result.stderr
+      == run_command("--seed 1 --par 2 --words pair").stderr
+        + run_command("--seed 2 --par 3 --words pair").stderr
+    expect result.stderr.starts_with("ducks: found no puzzle with par 2, so this one has par 1\n")
+  })
+}
+
+test "/quit and the end of input leave a lesson unmarked" with scenarios {
+  input = each("beat\n", "beat\n/quit\n/solve\n")
+  with_tool(() => {
+    result = run_command(two_lessons, input: input)
+    expect result.exit_code == 0 and not result.stdout.contains("earns")
+    expect not result.stdout.contains("Lesson 2")
+  })
+}
+
+test "lessons that can't all be dealt are refused before any opening" with scenarios {
+  arguments = each(
+    "--lessons 0",
+    "--lessons 13",
+    "--lessons 2 --seed 9223372036854775807",
+    "--lessons 12 --seed 9223372036854775797",
+    "--lessons 2 --par 9223372036854775807",
+    "--lessons 2 --words apart",
+  )
+  with_tool(() => {
+    result = run_command(arguments)
+    expect result.exit_code == 2 and result.stdout == "" and result.stderr.starts_with("ducks: ")
+  })
+}
+
+test "the last lesson may have the largest seed and par" with scenarios {
+  with_tool(() => {
+    first = Int.max_value() - 11
+    arguments = "--lessons 12 --seed {first} --par {first} --words pair"
+    result = run_command(arguments, input: "/solve\n".repeat(12))
+    expect result.exit_code == 0 and result.stdout.contains("(seed {Int.max_value()})")
+    expect result.stdout.contains("Lesson 12 earns 0 of 10 marks.")
   })
 }

@@ -17,7 +17,13 @@ table Command | summary: Str {
   quit        | "leave the ducks to it"
 }
 
-pub type Session { game: Game, hints: Size = 0, pub readonly is_over: Bool = false }
+pub type Session {
+  pub readonly game: Game,
+  pub readonly hints: Size = 0,
+  pub readonly is_over: Bool = false,
+  pub readonly is_given_up: Bool = false,
+}
+  claim @is_over or not @is_given_up
   // Play never goes on past a rung that has both the charm and the flock.
   claim @is_over or not @game.rungs.has(@game.puzzle.target())
 
@@ -27,6 +33,9 @@ pub fn Session.new(take game: Game) -> Session {
 
   Session { game }
 }
+
+// Returns true after a win or /solve, but not after /quit.
+pub fn Session.has_result(self) -> Bool { @game.is_won() or @is_given_up }
 
 fn help() -> Text {
   rows: List<List<Text>> = Command.all.map(command => ["  /{command.name}", "{command.summary}"])
@@ -53,6 +62,7 @@ fn Session.run(edit self, command: Command) -> Text {
     :rules => story.effects(@game.puzzle.rules.room)
     :solve => {
       @is_over = true
+      @is_given_up = true
       story.surrender(@game)
     }
     :help => help()
@@ -98,6 +108,10 @@ pub fn Session.answer(edit self, line: [u8]) -> Text {
 
   // Nothing else ends a session, unless the player asks.
   claim @is_over == (@game.is_won() or entry == "/solve" or entry == "/quit")
+  claim @is_given_up == (entry == "/solve")
+
+  // Each hint is counted, and none is ever refunded.
+  claim @hints == old @hints + if entry == "/hint" { 1 } else { 0 }
 
   // A word adds its rung if the rules allow it, and otherwise changes nothing.
   claim if not entry.is_empty() and not entry.starts_with("/") {

@@ -1,0 +1,83 @@
+// A run of lessons, each of which is a session with a puzzle of its own.
+import ./game { Game }
+import ./lexicon { Lexicon }
+import ./marks { Lesson, full_marks }
+import ./puzzle { Par }
+import ./session { Session }
+
+pub type LessonCount = Int where 1 <= it <= 12
+
+// The seed and the par are the first lesson's. Each later lesson adds one to both.
+pub type Plan { pub readonly lessons: LessonCount, pub readonly seed: Int, pub readonly par: Par }
+  claim max(@seed, @par) <= Int.max_value() - (@lessons - 1)
+
+// Returns none if the last lesson's seed or par would be out of range.
+pub fn Plan.checked(lessons: LessonCount, seed: Int, par: Par) -> Plan? {
+  spec last = lessons - 1
+  claim (result is none) == (seed + last > Int.max_value() or par + last > Int.max_value())
+  claim if result is some(plan) {
+    plan.lessons == lessons and plan.seed == seed and plan.par == par
+  }
+
+  if max(seed, par) > Int.max_value() - (lessons - 1) { return none }
+  Plan { lessons, seed, par }
+}
+
+pub type Apprenticeship {
+  pub readonly plan: Plan,
+  lexicon: Lexicon,
+  pub readonly finished: List<Lesson> = [],
+  pub readonly session: Session? = none,  // none until a lesson is opened, and once it has ended
+}
+  claim @finished.size <= @plan.lessons
+  claim if @session is some(open) { @finished.size < @plan.lessons and not open.has_result() }
+
+pub fn Apprenticeship.new(plan: Plan, take lexicon: Lexicon) -> Apprenticeship {
+  claim result.plan == plan and result.finished.is_empty() and result.session is none
+
+  Apprenticeship { plan, lexicon }
+}
+
+pub fn Apprenticeship.is_complete(self) -> Bool { @finished.size == @plan.lessons }
+
+// Returns true if a lesson is open, and the player hasn't quit.
+pub fn Apprenticeship.is_playing(self) -> Bool { @session is some(open) and not open.is_over }
+
+// The seed and the par that the first unfinished lesson is dealt with.
+pub fn Apprenticeship.seed(self) -> Int {
+  proved require not @is_complete()
+
+  @plan.seed + @finished.size
+}
+
+pub fn Apprenticeship.par(self) -> Par {
+  proved require not @is_complete()
+
+  @plan.par + @finished.size
+}
+
+pub fn Apprenticeship.total(self) -> Int { @finished.sum(lesson => lesson.marks()) }
+
+// Deals the first unfinished lesson, or fails with puzzle.NoLadder.
+pub fn Apprenticeship.open_lesson(edit self) {
+  proved require @session is none and not @is_complete()
+
+  @session = Session.new(Game.new(puzzle.deal(@lexicon, @seed(), @par())))
+}
+
+pub fn Apprenticeship.heading(self) -> Text {
+  "Lesson {@finished.size + 1} of {@plan.lessons}. Marks so far: {@total()}."
+}
+
+pub fn Apprenticeship.answer(edit self, line: [u8]) -> Text {
+  proved require @is_playing()
+
+  edit session = @session else panic("a lesson is open")
+  answer = session.answer(line)
+  if not session.has_result() { return answer }
+
+  lesson = Lesson.new(session.game, session.hints)
+  @finished.push(lesson)
+  @session = none
+  "{answer}\n\nLesson {@finished.size} earns {lesson.marks()} of {full_marks} marks."
+}
