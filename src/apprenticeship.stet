@@ -4,6 +4,7 @@ import ./lexicon { Lexicon }
 import ./marks { Lesson, full_marks }
 import ./puzzle { Par }
 import ./session { Session }
+import ./story
 
 pub type LessonCount = Int where 1 <= it <= 12
 
@@ -26,16 +27,17 @@ pub fn Plan.checked(lessons: LessonCount, seed: Int, par: Par) -> Plan? {
 pub type Apprenticeship {
   pub readonly plan: Plan,
   lexicon: Lexicon,
+  list_name: Text?,  // none for the built-in list
   pub readonly finished: List<Lesson> = [],
   pub readonly session: Session? = none,  // none until a lesson is opened, and once it has ended
 }
   claim @finished.size <= @plan.lessons
   claim if @session is some(open) { @finished.size < @plan.lessons and not open.has_result() }
 
-pub fn Apprenticeship.new(plan: Plan, take lexicon: Lexicon) -> Apprenticeship {
+pub fn Apprenticeship.new(plan: Plan, take lexicon: Lexicon, list_name: Str?) -> Apprenticeship {
   claim result.plan == plan and result.finished.is_empty() and result.session is none
 
-  Apprenticeship { plan, lexicon }
+  Apprenticeship { plan, lexicon, list_name }
 }
 
 pub fn Apprenticeship.is_complete(self) -> Bool { @finished.size == @plan.lessons }
@@ -69,11 +71,27 @@ pub fn Apprenticeship.heading(self) -> Text {
   "Lesson {@finished.size + 1} of {@plan.lessons}. Marks so far: {@total()}."
 }
 
+fn report_line(number: Int, lesson: Lesson) -> Text {
+  charms = "{story.charm(lesson.rungs[0])} to {story.charm(lesson.target)}"
+  outcome = if lesson.is_won() { "won in {lesson.height()}" } else { "given up" }
+  score = "hints {lesson.hints}, marks {lesson.marks()}"
+  "Lesson {number}: {charms}, par {lesson.par}, {outcome}, {score}"
+}
+
+pub fn Apprenticeship.report(self) -> Text {
+  var text = "Apprenticeship: --lessons {@plan.lessons} --seed {@plan.seed} --par {@plan.par}"
+  if @list_name is some(name) { text.add(" --words {name}") }
+  for at, lesson in @finished { text.add("\n{report_line(at + 1, lesson)}") }
+
+  "{text}\nTotal: {@total()} of {full_marks * @finished.size}"
+}
+
 pub fn Apprenticeship.answer(edit self, line: [u8]) -> Text {
   proved require @is_playing()
 
+  report = @report()
   edit session = @session else panic("a lesson is open")
-  answer = session.answer(line)
+  answer = session.answer(line, report)
   if not session.has_result() { return answer }
 
   lesson = Lesson.new(session.game, session.hints)

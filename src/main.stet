@@ -36,12 +36,12 @@ fn read_lexicon(file: cli.File?) -> Lexicon {
 
 fn play(edit session: Session) {
   // Each answer is printed once, before the next line is answered.
-  claim before Session.answer(_, _) { Console.print.calls.size == Session.answer.calls.size }
+  claim before Session.answer(_, _, _) { Console.print.calls.size == Session.answer.calls.size }
   claim Console.print.calls.size == Session.answer.calls.size
   claim before Console.print(text) { last Session.answer returned reply and text == "{reply}\n" }
 
   // Each line is answered as it was typed, and none is skipped.
-  claim before Session.answer(_, line) {
+  claim before Session.answer(_, line, _) {
     last io.Reader.read_line returned some(typed) and line == typed
   }
 
@@ -87,6 +87,8 @@ fn serve(edit course: Apprenticeship) {
 
     if course.session is not none { return }
   }
+
+  Console.print(course.report())
 }
 
 // The last lesson's seed or par would be too large.
@@ -97,7 +99,7 @@ fn run(options: Options) {
   seed = options.seed else Random.below(random_seeds)
   lessons = options.lessons else return play_puzzle(lexicon, seed, options.par else puzzle_par)
   plan = Plan.checked(lessons, seed, options.par else first_lesson_par) else fail OutOfRange {}
-  var course = Apprenticeship.new(plan, lexicon)
+  var course = Apprenticeship.new(plan, lexicon, options.words?.text())
   serve(edit course)
 }
 

@@ -136,6 +136,13 @@ test "a bad option is refused" with scenarios {
 // Lesson 1 is BET with 8 to GEAR with 15, and lesson 2 is YUCK with 8 to BAND with 18.
 const two_lessons = "--lessons 2 --seed 3 --par 4"
 
+const final_report = """
+  Apprenticeship: --lessons 2 --seed 3 --par 4
+  Lesson 1: BET to GEAR, par 4, won in 4, hints 1, marks 8
+  Lesson 2: YUCK to BAND, par 5, given up, hints 0, marks 0
+  Total: 8 of 20\n
+  """
+
 // Returns the entries, one on each line.
 fn typed(entries: Str) -> Text { entries.words().map(entry => "{entry}\n").join("") }
 
@@ -151,7 +158,8 @@ test "each lesson is the puzzle that its options deal alone, and ends with its m
         + "Lesson 1 earns 8 of 10 marks.\n\n"
         + "Lesson 2 of 2. Marks so far: 8.\n"
         + run_command("--seed 4 --par 5", input: "/solve\n").stdout
-        + "Lesson 2 earns 0 of 10 marks.\n\n",
+        + "Lesson 2 earns 0 of 10 marks.\n\n"
+        + final_report,
     }
   })
 }
@@ -163,6 +171,8 @@ test "rungs over par and hints cost marks, in their own lesson only" with scenar
     screen = run_command(two_lessons, input: input).stdout
     expect screen.contains("Lesson 1 earns {earned} of 10 marks.")
     expect screen.contains("Lesson 2 earns 10 of 10 marks.")
+    expect screen.contains("Lesson 1: BET to GEAR, par 4, won in 6, hints ")
+    expect screen.ends_with("won in 5, hints 0, marks 10\nTotal: {earned + 10} of 20\n")
   })
 }
 
@@ -218,5 +228,26 @@ test "the last lesson may have the largest seed and par" with scenarios {
     result = run_command(arguments, input: "/solve\n".repeat(12))
     expect result.exit_code == 0 and result.stdout.contains("(seed {Int.max_value()})")
     expect result.stdout.contains("Lesson 12 earns 0 of 10 marks.")
+  })
+}
+
+test "/report gives the options as they were asked for, and only finished lessons" with scenarios {
+  with_tool(() => {
+    options = "Apprenticeship: --lessons 1 --seed 1 --par 2 --words pair"
+    screen = run_command("--lessons 1 --seed 1 --words pair", input: "/report\ncot\n").stdout
+    expect screen.contains("\n\n{options}\nTotal: 0 of 0\n\n")
+    expect screen.ends_with("""
+      {options}
+      Lesson 1: CAT to COT, par 1, won in 1, hints 0, marks 10
+      Total: 10 of 10\n
+      """)
+  })
+}
+
+test "the report's options deal the same lessons, if the seed was random" with scenarios {
+  with_tool(() => {
+    first = run_command("--lessons 2", input: "/solve\n/solve\n").stdout
+    (_, some(report)) = first.cut_text("Apprenticeship: ") else panic("there's a report")
+    expect run_command(report.lines()[0], input: "/solve\n/solve\n").stdout == first
   })
 }

@@ -12,9 +12,18 @@ table Command | summary: Str {
   restart     | "go back to the first word"
   ladder      | "show your ladder so far"
   rules       | "show what each slip does"
+  report      | "show your marks for the lessons so far"
   solve       | "give up, and see par's ladder"
   help        | "show this list"
   quit        | "leave the ducks to it"
+}
+
+// /report exists only in a lesson.
+fn Command.is_offered(self, report: Text?) -> Bool { self != :report or report is not none }
+
+fn command_named(name: Str, report: Text?) -> Command? {
+  command = try Command.from_name(name)
+  if command.is_offered(report) { command } else { none }
 }
 
 pub type Session {
@@ -37,14 +46,15 @@ pub fn Session.new(take game: Game) -> Session {
 // Returns true after a win or /solve, but not after /quit.
 pub fn Session.has_result(self) -> Bool { @game.is_won() or @is_given_up }
 
-fn help() -> Text {
-  rows: List<List<Text>> = Command.all.map(command => ["  /{command.name}", "{command.summary}"])
+fn help(report: Text?) -> Text {
+  offered = Command.all.filter(command => command.is_offered(report))
+  rows: List<List<Text>> = offered.map(command => ["  /{command.name}", "{command.summary}"])
   heading = "Type a word that's one letter from the last, or one of these:"
   "{heading}\n{unicode.format_table(rows, []).trim_end()}"
 }
 
-fn Session.run(edit self, command: Command) -> Text {
-  proved require not @is_over
+fn Session.run(edit self, command: Command, report: Text?) -> Text {
+  proved require not @is_over and command.is_offered(report)
 
   match command {
     :moves => story.moves(@game)
@@ -60,12 +70,13 @@ fn Session.run(edit self, command: Command) -> Text {
     }
     :ladder => story.ladder_text(@game.rungs)
     :rules => story.effects(@game.puzzle.rules.room)
+    :report => report else panic("/report is offered only if there is one")
     :solve => {
       @is_over = true
       @is_given_up = true
       story.surrender(@game)
     }
-    :help => help()
+    :help => help(report)
     :quit => {
       @is_over = true
       "You tiptoe out and shut the door."
@@ -73,11 +84,11 @@ fn Session.run(edit self, command: Command) -> Text {
   }
 }
 
-fn Session.say(edit self, word: Str) -> Text {
+fn Session.say(edit self, word: Str, report: Text?) -> Text {
   proved require not @is_over
 
   @game.say(word) catch reason {
-    tip = if Command.from_name(word) is none { "" } else { " For the command, type /{word}." }
+    tip = if command_named(word, report) is none { "" } else { " For the command, type /{word}." }
     return story.refusal(@game, reason) + tip
   }
 
@@ -92,7 +103,8 @@ fn Session.say(edit self, word: Str) -> Text {
 
 fn normalized(line: [u8]) -> Text { line.utf8_lossy().trim().lower_ascii() }
 
-pub fn Session.answer(edit self, line: [u8]) -> Text {
+// `report` is the answer to /report, or none if this puzzle isn't a lesson.
+pub fn Session.answer(edit self, line: [u8], report: Text? = none) -> Text {
   require not @is_over
   proved require not @is_over
   spec entry = normalized(line)
@@ -150,7 +162,7 @@ pub fn Session.answer(edit self, line: [u8]) -> Text {
 
   typed = normalized(line)
   if typed.is_empty() { return story.status(@game) }
-  name = typed.strip_prefix("/") else return @say(typed)
-  command = Command.from_name(name) else return "There's no such command. Try /help."
-  @run(command)
+  name = typed.strip_prefix("/") else return @say(typed, report)
+  command = command_named(name, report) else return "There's no such command. Try /help."
+  @run(command, report)
 }

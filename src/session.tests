@@ -148,3 +148,14 @@ test "at a dead end, the way back to par is counted from the top, and not from t
     For par, undo 2 rungs, to CAT with 3 ducks.
     """
 }
+
+test "/report is a command only in a lesson" {
+  expect after(["/report"]) == "There's no such command. Try /help."
+  expect after(["report"]) == "That word isn't in the spellbook."
+
+  var lesson = Session.new(small_game())
+  expect lesson.answer(" /REPORT", "So far, so good") == "So far, so good"
+  expect lesson.answer("report", "").ends_with("For the command, type /report.")
+  expect lesson.answer("/help", "") == after(["/help"])
+    .replace("  /solve", "  /report   show your marks for the lessons so far\n  /solve")
+}

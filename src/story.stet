@@ -7,7 +7,7 @@ import ./slips { Slip }
 
 fn duck_count(count: Int) -> Text { count.with_noun("duck", "ducks") }
 fn rung_count(count: Int) -> Text { count.with_noun("rung", "rungs") }
-fn charm(rung: Rung) -> Text { rung.word.upper_ascii() }
+pub fn charm(rung: Rung) -> Text { rung.word.upper_ascii() }
 fn place(rung: Rung) -> Text { "{charm(rung)} with {duck_count(rung.flock)}" }
 
 fn effect_text(effect: Effect) -> Text {
