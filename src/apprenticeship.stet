@@ -1,8 +1,9 @@
 // A run of lessons, each of which is a session with a puzzle of its own.
 import ./game { Game }
+import ./ladder { Rung }
 import ./lexicon { Lexicon }
 import ./marks { Lesson, full_marks }
-import ./puzzle { Par }
+import ./puzzle { Par, Puzzle }
 import ./session { Session }
 import ./story
 
@@ -61,10 +62,60 @@ pub fn Apprenticeship.par(self) -> Par {
 pub fn Apprenticeship.total(self) -> Int { @finished.sum(lesson => lesson.marks()) }
 
 // Deals the first unfinished lesson, or fails with puzzle.NoLadder.
+fn Apprenticeship.deal(self) -> Puzzle {
+  proved require not @is_complete()
+
+  puzzle.deal(@lexicon, @seed(), @par())
+}
+
 pub fn Apprenticeship.open_lesson(edit self) {
   proved require @session is none and not @is_complete()
 
-  @session = Session.new(Game.new(puzzle.deal(@lexicon, @seed(), @par())))
+  @session = Session.new(Game.new(@deal()))
+}
+
+// What the player has done in one lesson. Puzzles and marks aren't kept, since they follow from it.
+pub data Attempt { words: List<Text>, hints: Size }
+
+// `current` is blank between lessons and after the last, just as it is when a lesson opens.
+pub data Progress { finished: List<Attempt>, current: Attempt }
+
+// No player could have made this progress under the rules.
+pub data Forbidden {}
+
+fn attempt(rungs: [Rung], hints: Size) -> Attempt {
+  proved require rungs.size > 0
+
+  Attempt { words: game.words_of(rungs), hints }
+}
+
+const blank = Attempt { words: [], hints: 0 }
+
+pub fn Apprenticeship.progress(self) -> Progress {
+  Progress {
+    finished: @finished.map(lesson => attempt(lesson.rungs, lesson.hints)),
+    current: if @session is some(open) { attempt(open.game.rungs, open.hints) } else { blank },
+  }
+}
+
+// Brings a new apprenticeship to this point, by dealing each lesson and climbing its ladder again.
+pub fn Apprenticeship.resume(edit self, progress: Progress) {
+  proved require @finished.is_empty() and @session is none
+
+  if progress.finished.size > @plan.lessons { fail Forbidden {} }
+  for done in progress.finished {
+    ended = Game.replay(@deal(), done.words) else fail Forbidden {}
+    @finished.push(Lesson.new(ended, done.hints))
+  }
+
+  if @is_complete() {
+    if progress.current != blank { fail Forbidden {} }
+    return
+  }
+
+  current = Game.replay(@deal(), progress.current.words) else fail Forbidden {}
+  if current.is_won() { fail Forbidden {} }
+  @session = Session.new(current, progress.current.hints)
 }
 
 pub fn Apprenticeship.heading(self) -> Text {

@@ -39,6 +39,54 @@ pub fn Game.say(edit self, word: Str) {
   @rungs.push(@puzzle.rules.step(@top(), word))
 }
 
+// The words that the player said to build these rungs.
+pub fn words_of(rungs: [Rung]) -> List<Text> {
+  proved require rungs.size > 0
+  claim result.size == rungs.size - 1
+  claim every at in 0..result.size { result[at] == rungs[at + 1].word }
+
+  rungs[1..].map(rung => rung.word)
+}
+
+// The game could have been played, since no rung below its top would have won it.
+pub spec fn stops_at_a_win(game: Game) -> Bool {
+  every at in 0..game.rungs.size - 1 { game.rungs[at] != game.puzzle.target() }
+}
+
+// Says the words in turn. Returns none if the referee refuses one, or if one comes after a win.
+pub fn Game.replay(take puzzle: Puzzle, words: [Text]) -> Game? {
+  claim never panics
+  claim if result is some(game) {
+    identical(game.puzzle, puzzle) and words_of(game.rungs) == words and stops_at_a_win(game)
+  }
+
+  // The words of any game that was really played bring back just that game.
+  claim every played: Game {
+    if identical(played.puzzle, puzzle)
+        and words_of(played.rungs) == words
+        and stops_at_a_win(played) {
+      result is some(game) and game.rungs == played.rungs
+    }
+  }
+
+  spec dealt = puzzle
+  var game = Game.new(puzzle)
+  for at, word in words {
+    invariant identical(game.puzzle, dealt) and stops_at_a_win(game)
+    invariant game.rungs.size == at + 1 and every i in 0..at { game.rungs[i + 1].word == words[i] }
+    invariant every played: Game {
+      if identical(played.puzzle, dealt) and words_of(played.rungs) == words {
+        every i in 0..at + 1 { game.rungs[i] == played.rungs[i] }
+      }
+    }
+
+    if game.is_won() { return none }
+    game.say(word) catch _ { return none }
+  }
+
+  game
+}
+
 // Takes back the top rung, or returns false at the start.
 pub fn Game.undo(edit self) -> Bool {
   claim result == ((old @rungs).size > 1)

@@ -36,11 +36,11 @@ pub type Session {
   // Play never goes on past a rung that has both the charm and the flock.
   claim @is_over or not @game.rungs.has(@game.puzzle.target())
 
-pub fn Session.new(take game: Game) -> Session {
+pub fn Session.new(take game: Game, hints: Size = 0) -> Session {
   proved require not game.rungs.has(game.puzzle.target())
-  claim identical(result.game, game) and not result.is_over
+  claim identical(result.game, game) and result.hints == hints and not result.is_over
 
-  Session { game }
+  Session { game, hints }
 }
 
 // Returns true after a win or /solve, but not after /quit.
