@@ -1,4 +1,5 @@
 // A run of lessons, each of which is a session with a puzzle of its own.
+import json { Json }
 import ./game { Game }
 import ./ladder { Rung }
 import ./lexicon { Lexicon }
@@ -13,6 +14,8 @@ pub type LessonCount = Int where 1 <= it <= 12
 pub type Plan { pub readonly lessons: LessonCount, pub readonly seed: Int, pub readonly par: Par }
   claim max(@seed, @par) <= Int.max_value() - (@lessons - 1)
 
+pub Plan is Json
+
 // Returns none if the last lesson's seed or par would be out of range.
 pub fn Plan.checked(lessons: LessonCount, seed: Int, par: Par) -> Plan? {
   spec last = lessons - 1
@@ -24,6 +27,8 @@ pub fn Plan.checked(lessons: LessonCount, seed: Int, par: Par) -> Plan? {
   if max(seed, par) > Int.max_value() - (lessons - 1) { return none }
   Plan { lessons, seed, par }
 }
+
+pub fn Plan.options(self) -> Text { "--lessons {@lessons} --seed {@seed} --par {@par}" }
 
 pub type Apprenticeship {
   pub readonly plan: Plan,
@@ -130,7 +135,7 @@ fn report_line(number: Int, lesson: Lesson) -> Text {
 }
 
 pub fn Apprenticeship.report(self) -> Text {
-  var text = "Apprenticeship: --lessons {@plan.lessons} --seed {@plan.seed} --par {@plan.par}"
+  var text = "Apprenticeship: {@plan.options()}"
   if @list_name is some(name) { text.add(" --words {name}") }
   for at, lesson in @finished { text.add("\n{report_line(at + 1, lesson)}") }
 

@@ -1,9 +1,11 @@
 import cli
 import io
+import system
 import ./apprenticeship { Apprenticeship, LessonCount, Plan }
 import ./game { Game }
 import ./lexicon { Lexicon }
 import ./puzzle { Par, Puzzle }
+import ./save { SaveFile, WordList }
 import ./session { Session }
 import ./story
 
@@ -13,9 +15,10 @@ data Options {
   par: Par?,  // how many rungs the shortest ladder should have (4 by default, or 2 in lesson 1)
   words: cli.File?,  // a word list to use in place of the built-in one
   lessons: LessonCount?,  // play this many puzzles for marks, each a rung longer than the last
+  save: cli.File?,  // keep the lessons in this file, or resume them from it
 }
 
-Options is cli.Cli { words as "--words FILE" }
+Options is cli.Cli { words as "--words FILE", save as "--save FILE" }
 
 const puzzle_par = 4
 const first_lesson_par = 2
@@ -72,17 +75,27 @@ fn play_puzzle(take lexicon: Lexicon, seed: Int, par: Par) {
   play(edit session)
 }
 
+// Saves any change, and only then prints the text.
+fn tell(text: Str, course: Apprenticeship, edit file: SaveFile?) {
+  if edit file is some(open) { open.keep(course) }
+  Console.print("{text}\n")
+
+  // Answers mustn't wait in a pipe's buffer while more lines are saved, or a lesson is dealt.
+  _ = Stdout.flush()
+}
+
 // Plays the lessons in turn, until they're all finished or the player leaves.
-fn serve(edit course: Apprenticeship) {
+fn serve(take course: Apprenticeship, take file: SaveFile?) {
   var input = io.stdin()
   while not course.is_complete() {
-    course.open_lesson()
+    if course.session is none { course.open_lesson() }
     session = course.session else panic("a lesson is open")
     warn_if_lowered(session.game.puzzle, course.par())
-    Console.print("{course.heading()}\n{story.opening(session.game, course.seed())}\n")
+    tell("{course.heading()}\n{story.opening(session.game, course.seed())}", course, edit file)
 
     while course.is_playing() and input.read_line() is some(line) {
-      Console.print("{course.answer(line)}\n")
+      answer = course.answer(line)
+      tell(answer, course, edit file)
     }
 
     if course.session is not none { return }
@@ -91,26 +104,57 @@ fn serve(edit course: Apprenticeship) {
   Console.print(course.report())
 }
 
-// The last lesson's seed or par would be too large.
-data OutOfRange {}
+type BadOptions = no_lessons | out_of_range | differ_from(Plan)
+
+fn Options.seed_or_random(self) -> Int { @seed else Random.below(random_seeds) }
+
+fn Options.new_plan(self) -> Plan {
+  lessons = @lessons else fail BadOptions.no_lessons
+  Plan.checked(lessons, @seed_or_random(), @par else first_lesson_par)
+    else fail BadOptions.out_of_range
+}
+
+// An option that's left out agrees with any plan.
+fn Options.agree_with(self, plan: Plan) -> Bool {
+  (@lessons is none or @lessons == plan.lessons)
+    and (@seed is none or @seed == plan.seed)
+    and (@par is none or @par == plan.par)
+}
 
 fn run(options: Options) {
   lexicon = read_lexicon(options.words)
-  seed = options.seed else Random.below(random_seeds)
-  lessons = options.lessons else return play_puzzle(lexicon, seed, options.par else puzzle_par)
-  plan = Plan.checked(lessons, seed, options.par else first_lesson_par) else fail OutOfRange {}
-  var course = Apprenticeship.new(plan, lexicon, options.words?.text())
-  serve(edit course)
+  if options.lessons is none and options.save is none {
+    return play_puzzle(lexicon, options.seed_or_random(), options.par else puzzle_par)
+  }
+
+  list_name = options.words?.text()
+  file =
+    options.save.map(named => SaveFile.open(named.path(), WordList(lexicon, list_name is not none)))
+  saved =
+    file?.saved else return serve(Apprenticeship.new(options.new_plan(), lexicon, list_name), file)
+
+  if not options.agree_with(saved.plan) { fail BadOptions.differ_from(saved.plan) }
+  var course = Apprenticeship.new(saved.plan, lexicon, list_name)
+  course.resume(saved.progress)
+  serve(course, file)
 }
 
 fn main() -> u8 {
   options = cli.read<Options>("ducks") catch e { return cli.report(e) }
   run(options) catch e {
-    return match e {
-      io.Error(reason) => io.report(2, "ducks: {reason}")
-      puzzle.NoLadder(_) => io.report(2, "ducks: no two words in the list are one letter apart")
-      OutOfRange(_) => io.report(2, "ducks: the last lesson's seed or par would be out of range")
+    reason: LogLine = match e {
+      io.Error(error) => "{error}"
+      puzzle.NoLadder(_) => "no two words in the list are one letter apart"
+      BadOptions(:no_lessons) => "there's no such save, and a new one needs --lessons"
+      BadOptions(:out_of_range) => "the last lesson's seed or par would be out of range"
+      BadOptions(:differ_from(plan)) => "the save began with {system.unquoted_line(plan.options())}"
+      apprenticeship.Forbidden(_) => "the save holds a ladder that the rules forbid"
+      save.Refusal(refusal) => refusal.message
+      save.Unsaved(:failed(error)) => "couldn't save: {error}"
+      save.Unsaved(:overtaken) => "couldn't save, because the file was changed during this run"
     }
+
+    return io.report(2, "ducks: {reason}")
   }
 
   0

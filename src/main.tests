@@ -1,5 +1,7 @@
 // These tests run the real main on a simulated machine.
-import server/scenarios { CommandResult, becomes_true, run_command, start_command }
+import server/scenarios {
+  CommandResult, becomes_true, read_file, run_command, start_command, write_file,
+}
 
 fn with_tool(scene: fn()) {
   scenarios.run(
@@ -249,5 +251,108 @@ test "the report's options deal the same lessons, if the seed was random" with s
     first = run_command("--lessons 2", input: "/solve\n/solve\n").stdout
     (_, some(report)) = first.cut_text("Apprenticeship: ") else panic("there's a report")
     expect run_command(report.lines()[0], input: "/solve\n/solve\n").stdout == first
+  })
+}
+
+fn resume(entries: Str) -> Text {
+  result = run_command("--save place", input: typed(entries))
+  expect result.exit_code == 0 and result.stderr == ""
+  result.stdout
+}
+
+fn saved_text() -> Text { read_file("place") else panic("there's a save") }
+
+test "a killed apprenticeship resumes with its ladder, hints and marks" with scenarios {
+  with_tool(() => {
+    process = start_command("{two_lessons} --save place")
+    process.type_text(typed("beat /hint bear"))
+    expect becomes_true(1s, () => process.stdout().contains("Rung 2"))
+    process.signal(:kill)
+
+    opening = resume("")
+    expect opening.starts_with("Lesson 1 of 2. Marks so far: 0.\nONE LETTER, MORE DUCKS (seed 3)")
+    expect opening.ends_with("Rung 2: BEAR with 12 ducks. You need GEAR with 15 ducks.\n\n")
+    expect resume("/undo").ends_with("Rung 1: BEAT with 16 ducks. You need GEAR with 15 ducks.\n\n")
+    expect resume("bear ear gear /quit").contains("Lesson 1 earns 8 of 10 marks.")
+
+    second = resume("/report")
+    expect second.starts_with("Lesson 2 of 2. Marks so far: 8.\n")
+    expect second.ends_with("Total: 8 of 10\n\n")
+    expect run_command("{two_lessons} --save place", input: "/report\n").stdout == second
+
+    expect resume("/solve").ends_with(final_report)
+    for _ in 0..2 { expect resume("/solve") == final_report }
+  })
+}
+
+// Checks that the command is refused for this reason, and leaves the file as it was.
+fn expect_refusal(arguments: Str, reason: Str) {
+  before = read_file("place")
+  expect run_command("--save place {arguments}", input: "/hint\n")
+    == CommandResult { exit_code: 2, stderr: "ducks: {reason}\n" }
+  expect read_file("place") == before
+}
+
+test "a save is refused with other options or other words, even once it's finished" with scenarios {
+  input = each("/solve\n", "/solve\n/solve\n")
+  with_tool(() => {
+    _ = run_command("{two_lessons} --save place", input: input)
+    for option in ["--par 5", "--par 2", "--seed 4", "--lessons 3"] {
+      expect_refusal(option, "the save began with --lessons 2 --seed 3 --par 4")
+    }
+
+    expect_refusal("--words pair", "the save was made with a different list of words")
+  })
+}
+
+test "a file that isn't a whole save, or has a forbidden ladder, is refused" with scenarios {
+  with_tool(() => {
+    _ = run_command("{two_lessons} --save place", input: typed("beat bear ear gear buck"))
+    whole = saved_text()
+    for damaged in ["", "cat cot", whole[..whole.size / 2]] {
+      write_file("place", damaged)
+      expect_refusal("", "the file for --save is empty, cut short or not a save")
+      expect_refusal(two_lessons, "the file for --save is empty, cut short or not a save")
+    }
+
+    for word in ["bear", "buck"] {
+      write_file("place", whole.replace(word, "goat"))
+      expect_refusal("", "the save holds a ladder that the rules forbid")
+    }
+  })
+}
+
+test "a supplied list has to be given again, in any order and case and by any name" with scenarios {
+  with_tool(() => {
+    _ = run_command("--lessons 1 --seed 1 --words pair --save place")
+    expect_refusal("", "the save needs its word list, so give that again with --words")
+    for words in ["cat cot cut", "cat cut", "ca tcot"] {
+      write_file("other", words)
+      expect_refusal("--words other", "the save was made with a different list of words")
+    }
+
+    write_file("other", "COT cat")
+    result = run_command("--save place --words other", input: "cot\n")
+    expect result.stderr == "ducks: found no puzzle with par 2, so this one has par 1\n"
+    expect result.stdout.contains("Lesson 1 earns 10 of 10 marks.")
+    expect result.stdout.contains("--par 2 --words other\n")
+  })
+}
+
+test "a random seed is kept in the save" with scenarios {
+  with_tool(() => {
+    first = run_command("--lessons 2 --save place", input: "/report\n").stdout
+    expect resume("/report") == first
+  })
+}
+
+test "a new save isn't made unless its lessons can begin" with scenarios {
+  with_tool(() => {
+    expect_refusal("--seed 3", "there's no such save, and a new one needs --lessons")
+    expect_refusal("--lessons 1 --words apart", "no two words in the list are one letter apart")
+    expect run_command("{two_lessons} --save lost/place") == CommandResult {
+      exit_code: 2,
+      stderr: "ducks: couldn't save: \"lost/place\": no such file or folder\n",
+    }
   })
 }
