@@ -1,6 +1,7 @@
 // These tests run the real main on a simulated machine.
+import tasks
 import server/scenarios {
-  CommandResult, becomes_true, read_file, run_command, start_command, write_file,
+  CommandResult, becomes_true, read_file, run_command, set_disk_fault, start_command, write_file,
 }
 
 fn with_tool(scene: fn()) {
@@ -354,5 +355,79 @@ test "a new save isn't made unless its lessons can begin" with scenarios {
       exit_code: 2,
       stderr: "ducks: couldn't save: \"lost/place\": no such file or folder\n",
     }
+  })
+}
+
+test "an answer that can't be saved isn't printed, and others need no disk" with scenarios {
+  line = each("bear", "/hint", "/undo", "/restart", "/solve")
+  with_tool(() => {
+    _ = run_command("{two_lessons} --save place", input: "beat\n")
+    before = saved_text()
+    harmless = "/moves goat /report"
+    screen = resume(harmless)
+
+    set_disk_fault(:full)
+    result = run_command("--save place", input: typed("{harmless} {line} /help"))
+    expect result.exit_code == 2 and result.stdout == screen
+    expect result.stderr.starts_with("ducks: couldn't save: ") and saved_text() == before
+  })
+}
+
+test "whatever fails, I resume after the last line that was answered, or the next" with scenarios {
+  set_time_limit(120s)
+  options = "--lessons 2 --seed 1 --words pair"
+  lines = ["/hint", "cot", "/hint", "/solve"]
+  with_tool(() => {
+    // What's saved and shown after each number of lines, if nothing goes wrong.
+    var saves = List<Text?>(), screens = List<Text>()
+    for count in 0..=lines.size {
+      input = typed(lines[..count].join(" "))
+      screens.push(run_command("{options} --save after{count}", input: input).stdout)
+      saves.push(read_file("after{count}"))
+    }
+
+    input = typed(lines.join(" "))
+    shown = simulate(() => run_command("{options} --save place", input: input).stdout)
+    expect screens[lines.size].starts_with(shown)
+
+    // Each answer has one of these phrases, and nothing else does.
+    answered = shown.count("The eldest duck mutters") + shown.count(" earns ")
+    kept = saves.find(read_file("place"))
+    if shown.is_empty() {
+      expect read_file("place") is none or kept == 0
+    } else {
+      expect kept == answered or kept == answered + 1
+    }
+
+    rest = typed(lines[(kept else 0)..].join(" "))
+    report = run_command("{options} --save place", input: rest).stdout
+    expect report.ends_with("given up, hints 1, marks 0\nTotal: 8 of 20\n")
+    expect read_file("place") == saves[lines.size]
+  })
+}
+
+test "of two runs on one save, the second to change it stops, and erases nothing" with scenarios {
+  with_tool(() => {
+    slow = start_command("{two_lessons} --save place")
+    expect becomes_true(1s, () => slow.stdout().contains("Rung 0"))
+    _ = resume("/hint beat bear ear gear")
+
+    slow.type_text("bee\n")
+    expect slow.wait_for_exit(1s) == 2 and not slow.stdout().contains("Rung 1")
+    expect slow.stderr() == "ducks: couldn't save, because the file was changed during this run\n"
+    expect resume("").starts_with("Lesson 2 of 2. Marks so far: 8.")
+  })
+}
+
+test "however two runs overlap, each hint that was given is counted" with scenarios {
+  set_time_limit(120s)
+  command = "--lessons 1 --seed 1 --words pair --save place"
+  with_tool(() => {
+    screens = simulate(only: [], () => {
+      tasks.map_index(2, _ => run_command(command, input: "/hint\n/hint\n").stdout)
+    })
+
+    given = screens.sum(screen => screen.count("The eldest duck mutters"))
+    expect given > 0 and run_command(command, input: "/solve\n").stdout.contains("hints {given},")
   })
 }

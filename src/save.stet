@@ -52,6 +52,9 @@ pub fn SaveFile.open(path: Path, given: WordList) -> SaveFile {
   saved = parse(contents)
   if saved.word_list.is_supplied and not given.is_supplied { fail Refusal.list_missing }
   if saved.word_list.digest != given.digest { fail Refusal.other_words }
+
+  // The last run may have stopped before its save was durable, and this one is about to show it.
+  io.sync_parent(path)
   SaveFile { path, word_list: saved.word_list, contents, saved }
 }
 

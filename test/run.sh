@@ -36,3 +36,27 @@ awk 'BEGIN {
 wins_at_par 6 --seed 1 --words large
 echo /hint | "$PROGRAM" --seed 1 --words large > out
 grep -q 'You can finish in 4 rungs' out
+
+# Lessons on that list, stopped after the first.
+printf '/hint\n/solve\n' | "$PROGRAM" --lessons 3 --seed 1 --words large --save big > out
+printf '/solve\n/solve\n' | "$PROGRAM" --words large --save big > out
+grep -q 'Total: 0 of 30' out
+grep -q 'par 2, given up, hints 1, marks 0' out
+
+# A real kill, while the input is still open.
+mkfifo keys
+"$PROGRAM" --lessons 2 --seed 3 --par 4 --save place < keys > out &
+game=$!
+exec 3> keys
+printf 'beat\n/hint\nbear\n' >&3
+for _ in $(seq 300); do grep -q 'Rung 2' out && break; sleep 0.1; done
+kill -9 "$game"
+wait "$game" 2> err || true
+exec 3>&-
+printf 'ear\ngear\n/solve\n' | "$PROGRAM" --save place > out
+grep -q 'Total: 8 of 20' out
+
+# Nothing is written without --save.
+mkdir bare
+(cd bare && printf 'beat\n/solve\n' | "$PROGRAM" --lessons 2 --seed 3 > ../out)
+rmdir bare
