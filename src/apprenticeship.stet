@@ -1,7 +1,7 @@
 // A run of lessons, each of which is a session with a puzzle of its own.
 import json { Json }
 import ./game { Game }
-import ./ladder { Rung }
+import ./ladder { Rules }
 import ./lexicon { Lexicon }
 import ./marks { Lesson, full_marks }
 import ./puzzle { Par, Puzzle }
@@ -79,38 +79,35 @@ pub fn Apprenticeship.open_lesson(edit self) {
   @session = Session.new(Game.new(@deal()))
 }
 
-// What the player has done in one lesson. Puzzles and marks aren't kept, since they follow from it.
+// What the player has done in the first unfinished lesson.
 pub data Attempt { words: List<Text>, hints: Size }
 
+const blank = Attempt { words: [], hints: 0 }
+
 // `current` is blank between lessons and after the last, just as it is when a lesson opens.
-pub data Progress { finished: List<Attempt>, current: Attempt }
+pub data Progress { finished: List<Lesson>, current: Attempt }
 
 // No player could have made this progress under the rules.
 pub data Forbidden {}
 
-fn attempt(rungs: [Rung], hints: Size) -> Attempt {
-  proved require rungs.size > 0
-
-  Attempt { words: game.words_of(rungs), hints }
-}
-
-const blank = Attempt { words: [], hints: 0 }
-
 pub fn Apprenticeship.progress(self) -> Progress {
-  Progress {
-    finished: @finished.map(lesson => attempt(lesson.rungs, lesson.hints)),
-    current: if @session is some(open) { attempt(open.game.rungs, open.hints) } else { blank },
-  }
+  open = @session else return Progress { finished: @finished, current: blank }
+  current = Attempt { words: game.words_of(open.game.rungs), hints: open.hints }
+  Progress { finished: @finished, current }
 }
 
-// Brings a new apprenticeship to this point, by dealing each lesson and climbing its ladder again.
+// Brings a new apprenticeship to this point. Every ladder is checked, but the finished lessons
+// aren't dealt again, since on a large list each deal can take seconds.
 pub fn Apprenticeship.resume(edit self, progress: Progress) {
   proved require @finished.is_empty() and @session is none
 
   if progress.finished.size > @plan.lessons { fail Forbidden {} }
-  for done in progress.finished {
-    ended = Game.replay(@deal(), done.words) else fail Forbidden {}
-    @finished.push(Lesson.new(ended, done.hints))
+
+  var rules = Rules { lexicon: @lexicon, room: puzzle.room_for(@seed()) }
+  for lesson in progress.finished {
+    rules.room = puzzle.room_for(@seed())
+    if lesson.par > @par() or not lesson.keeps(rules) { fail Forbidden {} }
+    @finished.push(lesson)
   }
 
   if @is_complete() {

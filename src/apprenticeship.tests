@@ -1,3 +1,4 @@
+import json
 import ./fixtures { words_from_pool }
 
 fn begin(lessons: LessonCount, seed: Int, par: Par, lexicon: Lexicon) -> Apprenticeship {
@@ -53,24 +54,49 @@ test "resuming before every line changes no answer, and the total is the model's
   }
 }
 
-fn climbed(words: Str) -> Attempt {
-  Attempt { words: words.words().map(word => "{word}"), hints: 0 }
+// Reads a ladder such as "bet 8, beat 16" as a lesson that had to reach GEAR with 15.
+fn lesson(ladder: Str, par: Int = 4, charm: Str = "gear") -> Lesson {
+  rungs = ladder.split_text(", ").map(rung => `{"word":"` + rung.replace(" ", `","flock":`) + "}")
+  target = `{"word":"` + charm + `","flock":15}`
+  json.decode<Lesson>(
+    "\{\"rungs\":[{rungs.join(",")}],\"target\":{target},\"par\":{par},\"hints\":0}"
+  )
 }
 
-test "progress that the rules forbid isn't resumed" {
-  won = climbed("beat bear ear gear")
-  progress = each(
-    Progress { finished: [], current: climbed("beat zzz") },
-    Progress { finished: [], current: climbed("bear") },
-    Progress { finished: [], current: climbed("BEAT") },
-    Progress { finished: [], current: climbed("beat beet beat beet beat beet") },
-    Progress { finished: [], current: won },
-    Progress { finished: [climbed("beat gear")], current: blank },
-    Progress { finished: [climbed("beat bear ear gear bear")], current: blank },
-    Progress { finished: [won], current: climbed("beat") },
-    Progress { finished: [won, blank], current: Attempt { words: [], hints: 1 } },
-    Progress { finished: [won, blank, blank], current: blank },
-  )
+const winning = "bet 8, beat 16, bear 12, ear 16, gear 15"
+
+fn resumed(finished: [Lesson], words: [Text] = [], hints: Size = 0) -> Apprenticeship {
   var course = begin(2, 3, 4, Lexicon.built_in())
-  expect course.resume(progress) fails Forbidden {}
+  course.resume(Progress { finished, current: Attempt { words, hints } })
+  course
+}
+
+test "an open lesson's ladder that the rules forbid isn't resumed" {
+  words = each("beat zzz", "bear", "BEAT", "beat beet beat beet beat beet", "beat bear ear gear")
+  expect resumed([], words.words().map(word => "{word}")) fails Forbidden {}
+}
+
+test "a finished lesson that the rules forbid isn't resumed" {
+  expect resumed([lesson(winning)]).total() == 10
+  for forbidden in [
+    lesson("bet 8, beat 16, gear 12"),
+    lesson("bet 8, beat 16, bear 12, gear 15", par: 3),
+    lesson("zzz 8"),
+    lesson("bet 27"),
+    lesson("{winning}, bear 11"),
+    lesson("bet 8", par: 5),
+    lesson("bet 8", charm: "zzz"),
+  ] {
+    expect resumed([forbidden]) fails Forbidden {}
+  }
+}
+
+test "progress can't run on into another lesson's puzzle, or past the last lesson" {
+  won = lesson(winning)
+  given_up = lesson("yuck 8")
+  expect resumed([won, given_up]).is_complete()
+  expect resumed([won], ["beat"]) fails Forbidden {}
+  expect resumed([won, won]) fails Forbidden {}
+  expect resumed([won, given_up], hints: 1) fails Forbidden {}
+  expect resumed([won, given_up, given_up]) fails Forbidden {}
 }

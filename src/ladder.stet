@@ -127,6 +127,23 @@ pub fn Rules.climb(self, start: Rung, words: [Text]) -> List<Rung> {
   rungs
 }
 
+// Checks a ladder that comes from outside.
+pub fn Rules.allows(self, rungs: [Rung]) -> Bool {
+  claim never panics
+  claim result == is_ladder(self, rungs)
+
+  start = rungs.first() else return false
+  if @lexicon.find(start.word) is none or start.flock > @room.capacity { return false }
+  for at in 1..rungs.size {
+    invariant is_ladder(self, rungs[..at])
+
+    next = @step(rungs[at - 1], rungs[at].word) catch _ { return false }
+    if next != rungs[at] { return false }
+  }
+
+  true
+}
+
 // If a rung of a ladder is a dead end, so is every rung above it.
 pub proof fn dead_ends_stay_dead(rules: Rules, rungs: [Rung], target: Rung, dead: Int) {
   require is_ladder(rules, rungs) and 0 <= dead < rungs.size

@@ -1,6 +1,7 @@
 // A finished lesson, and what it earned.
+import json { Json }
 import ./game { Game }
-import ./ladder { Rung }
+import ./ladder { Rules, Rung }
 
 pub const full_marks = 10
 const hint_cost = 2
@@ -14,8 +15,10 @@ pub type Lesson {
   pub readonly par: Size,  // as dealt, which may be lower than was asked for
   pub readonly hints: Size,
 }
-  claim @rungs.size > 0
+  claim @rungs.size > 0 and @par > 0
   claim if @rungs[@rungs.size - 1] == @target { @rungs.size > @par }
+
+pub Lesson is Json
 
 pub fn Lesson.new(game: Game, hints: Size) -> Lesson {
   claim result.rungs == game.rungs and result.hints == hints
@@ -27,6 +30,13 @@ pub fn Lesson.new(game: Game, hints: Size) -> Lesson {
 pub fn Lesson.height(self) -> Int { @rungs.size - 1 }
 
 pub fn Lesson.is_won(self) -> Bool { @rungs[@height()] == @target }
+
+// Returns true if the ladder keeps the rules and stops at a win, and the charm is a listed word.
+pub fn Lesson.keeps(self, rules: Rules) -> Bool {
+  rules.allows(@rungs)
+    and not @rungs[..@height()].has(@target)
+    and rules.lexicon.find(@target.word) is not none
+}
 
 pub fn Lesson.marks(self) -> Marks {
   spec over_par = @rungs.size - 1 - @par

@@ -158,6 +158,12 @@ fn best_draft(rules: Rules, flock: Flock, par: Par, edit rng: random.Rng) -> Dra
   best
 }
 
+// Returns the room of every puzzle with this seed, which takes no search.
+pub fn room_for(seed: Int) -> ducks.Room {
+  var rng = random.new(seed)
+  ducks.deal_room(edit rng)
+}
+
 // The puzzle's par is lower than the wanted one if no ladder that long turns up.
 pub fn deal(take lexicon: Lexicon, seed: Int, par: Par) -> Puzzle {
   // The exceptions are for overflow in the count of visited words, which would take 2^63 visits.
@@ -176,6 +182,8 @@ pub fn deal(take lexicon: Lexicon, seed: Int, par: Par) -> Puzzle {
   claim if succeeds {
     ducks.is_fair(result.rules.room) and 5 <= result.start().flock <= 9
   }
+
+  claim if succeeds { result.rules.room == room_for(seed) }
 
   var rng = random.new(seed)
   rules = Rules { lexicon, room: ducks.deal_room(edit rng) }

@@ -1,7 +1,8 @@
 // A save as this version writes it. Later versions have to go on reading it.
 const sample =
   `{"plan":{"lessons":2,"seed":3,"par":4},"word_list":{"digest":"ab","is_supplied":false},`
-    + `"progress":{"finished":[{"words":["beat"],"hints":1}],"current":{"words":[],"hints":7}}}`
+    + `"progress":{"finished":[{"rungs":[{"word":"cat","flock":5},{"word":"cot","flock":9}],`
+    + `"target":{"word":"cot","flock":9},"par":1,"hints":1}],"current":{"words":[],"hints":7}}}`
 
 test "a save that lacks any of its bytes is refused" {
   expect json.encode(parse(sample)) == sample
@@ -15,6 +16,9 @@ test "a save with a number that no run could write is refused" {
     (`"seed":3`, `"seed":9223372036854775807`),
     (`"par":4`, `"par":9223372036854775807`),
     (`"par":4`, `"par":0`),
+    (`"par":1`, `"par":0`),
+    (`"par":1`, `"par":2`),
+    (`"flock":5`, `"flock":-1`),
     (`"hints":1`, `"hints":-1`),
     (`"hints":7`, `"hints":72057594037927936`),
   )
