@@ -64,17 +64,28 @@ pub fn Apprenticeship.par(self) -> Par {
   @plan.par + @finished.size
 }
 
-pub fn Apprenticeship.total(self) -> Int { @finished.sum(lesson => lesson.marks()) }
+pub fn Apprenticeship.total(self) -> Int {
+  claim 0 <= result <= 10 * @finished.size
+
+  @finished.sum(lesson => lesson.marks())
+}
 
 // Deals the first unfinished lesson, or fails with puzzle.NoLadder.
 fn Apprenticeship.deal(self) -> Puzzle {
   proved require not @is_complete()
+  claim before puzzle.deal(lexicon, seed, par) {
+    identical(lexicon, @lexicon)
+      and seed == @plan.seed + @finished.size
+      and par == @plan.par + @finished.size
+  }
 
   puzzle.deal(@lexicon, @seed(), @par())
 }
 
 pub fn Apprenticeship.open_lesson(edit self) {
   proved require @session is none and not @is_complete()
+  claim if succeeds { @is_playing() }
+  claim @plan == old @plan and @progress() == (old self).progress()
 
   @session = Session.new(Game.new(@deal()))
 }
@@ -101,10 +112,27 @@ pub fn Apprenticeship.progress(self) -> Progress {
 pub fn Apprenticeship.resume(edit self, progress: Progress) {
   proved require @finished.is_empty() and @session is none
 
+  // No rung, hint or finished lesson is gained or lost.
+  claim if succeeds {
+    @progress() == progress and (@is_complete() or @is_playing())
+  }
+
+  claim @plan == old @plan
+  claim if succeeds {
+    every at, lesson in @finished {
+      ladder.is_ladder(
+        Rules { lexicon: @lexicon, room: puzzle.room_for(@plan.seed + at) },
+        lesson.rungs,
+      )
+    }
+  }
+
   if progress.finished.size > @plan.lessons { fail Forbidden {} }
 
   var rules = Rules { lexicon: @lexicon, room: puzzle.room_for(@seed()) }
-  for lesson in progress.finished {
+  for at, lesson in progress.finished {
+    invariant @finished == progress.finished[..at]
+
     rules.room = puzzle.room_for(@seed())
     if lesson.par > @par() or not lesson.keeps(rules) { fail Forbidden {} }
     @finished.push(lesson)
@@ -141,13 +169,39 @@ pub fn Apprenticeship.report(self) -> Text {
 
 pub fn Apprenticeship.answer(edit self, line: [u8]) -> Text {
   proved require @is_playing()
+  spec earlier = old @finished
+
+  // A lesson is counted once, as it ends, and those before it never change.
+  claim if @session is none {
+    @finished.size == earlier.size + 1 and @finished[..earlier.size] == earlier
+  } else {
+    @finished == earlier
+  }
+
+  // It's marked for the puzzle that was open, the hints that were taken and the ladder as it ended.
+  claim if @session is none and old @session is some(open) and @finished.last() is some(ended) {
+    ended.par == open.game.puzzle.par()
+      and ended.target == open.game.puzzle.target()
+      and ended.hints == open.hints
+      and if session.normalized(line) == "/solve" {
+        ended.rungs == open.game.rungs and not ended.is_won()
+      } else {
+        ended.rungs == open.game.rungs + [ended.target]
+      }
+  }
+
+  claim if session.normalized(line) == "/solve" { @session is none }
+
+  // The total grows by what that lesson earned, and in no other way.
+  claim @total()
+    == (old self).total() + if @session is none { @finished[earlier.size].marks() } else { 0 }
 
   report = @report()
-  edit session = @session else panic("a lesson is open")
-  answer = session.answer(line, report)
-  if not session.has_result() { return answer }
+  edit open = @session else panic("a lesson is open")
+  answer = open.answer(line, report)
+  if not open.has_result() { return answer }
 
-  lesson = Lesson.new(session.game, session.hints)
+  lesson = Lesson.new(open.game, open.hints)
   @finished.push(lesson)
   @session = none
   "{answer}\n\nLesson {@finished.size} earns {lesson.marks()} of {full_marks} marks."

@@ -77,6 +77,10 @@ fn play_puzzle(take lexicon: Lexicon, seed: Int, par: Par) {
 
 // Saves any change, and only then prints the text.
 fn tell(text: Str, course: Apprenticeship, edit file: SaveFile?) {
+  claim before Console.print(_) {
+    old file is none or (last SaveFile.keep(_, kept) returned _ and identical(kept, course))
+  }
+
   if edit file is some(open) { open.keep(course) }
   Console.print("{text}\n")
 
@@ -86,6 +90,16 @@ fn tell(text: Str, course: Apprenticeship, edit file: SaveFile?) {
 
 // Plays the lessons in turn, until they're all finished or the player leaves.
 fn serve(take course: Apprenticeship, take file: SaveFile?) {
+  // Each line is answered as it was typed, and each answer is told.
+  claim before Apprenticeship.answer(_, line) {
+    last io.Reader.read_line returned some(typed) and line == typed
+  }
+
+  claim after Apprenticeship.answer(_, _) returned reply { tell(text: reply) called }
+
+  // Nothing goes on after a save has failed.
+  claim if succeeds { SaveFile.keep never failed }
+
   var input = io.stdin()
   while not course.is_complete() {
     if course.session is none { course.open_lesson() }

@@ -18,6 +18,8 @@ pub data Save { plan: Plan, word_list: WordList, progress: Progress }
 
 Save is Json { is_saved = true }
 
+pub proof fn reads_back(save: Save) { claim json.try_decode<Save>(json.encode(save)) == save }
+
 pub table Refusal | message: LogLine {
   not_a_save      | "the file for --save is empty, cut short or not a save"
   list_missing    | "the save needs its word list, so give that again with --words"
@@ -61,6 +63,12 @@ pub fn SaveFile.open(path: Path, given: WordList) -> SaveFile {
 // Writes the apprenticeship, unless the file already has it. A crash leaves the old save or the
 // new.
 pub fn SaveFile.keep(edit self, course: Apprenticeship) {
+  claim if succeeds {
+    @saved is some(kept) and kept.plan == course.plan and kept.progress == course.progress()
+  }
+
+  claim if succeeds and @saved != old @saved { io.update returned _ }
+
   save = Save { plan: course.plan, word_list: @word_list, progress: course.progress() }
   if @saved == save { return }
 
