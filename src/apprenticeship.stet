@@ -39,6 +39,20 @@ pub type Apprenticeship {
 }
   claim @finished.size <= @plan.lessons
   claim if @session is some(open) { @finished.size < @plan.lessons and not open.has_result() }
+  claim every at, lesson in @finished { is_lawful(@plan, @lexicon, at, lesson) }
+  claim if @session is some(open) { is_dealt(@plan, @lexicon, @finished.size, open.game.puzzle) }
+
+spec fn is_lawful(plan: Plan, lexicon: Lexicon, at: Int, lesson: Lesson) -> Bool {
+  0 <= at < plan.lessons
+    and lesson.par <= plan.par + at
+    and lesson.keeps(Rules { lexicon, room: puzzle.room_for(plan.seed + at) })
+}
+
+spec fn is_dealt(plan: Plan, lexicon: Lexicon, at: Int, dealt: Puzzle) -> Bool {
+  0 <= at < plan.lessons
+    and dealt.par() <= plan.par + at
+    and identical(dealt.rules, Rules { lexicon, room: puzzle.room_for(plan.seed + at) })
+}
 
 pub fn Apprenticeship.new(plan: Plan, take lexicon: Lexicon, list_name: Str?) -> Apprenticeship {
   claim result.plan == plan and result.finished.is_empty() and result.session is none
@@ -118,6 +132,16 @@ pub fn Apprenticeship.resume(edit self, progress: Progress) {
   }
 
   claim @plan == old @plan
+
+  // The lessons that were really finished are all taken back.
+  claim every played: Apprenticeship {
+    if played.plan == @plan
+        and identical(played.lexicon, @lexicon)
+        and played.finished == progress.finished {
+      @finished == played.finished
+    }
+  }
+
   claim if succeeds {
     every at, lesson in @finished {
       ladder.is_ladder(
