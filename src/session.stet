@@ -21,10 +21,7 @@ table Command | summary: Str {
 // /report exists only in a lesson.
 fn Command.is_offered(self, report: Text?) -> Bool { self != :report or report is not none }
 
-fn command_named(name: Str, report: Text?) -> Command? {
-  command = try Command.from_name(name)
-  if command.is_offered(report) { command } else { none }
-}
+const no_such_command = "There's no such command. Try /help."
 
 pub type Session {
   pub readonly game: Game,
@@ -54,7 +51,7 @@ fn help(report: Text?) -> Text {
 }
 
 fn Session.run(edit self, command: Command, report: Text?) -> Text {
-  proved require not @is_over and command.is_offered(report)
+  proved require not @is_over
 
   match command {
     :moves => story.moves(@game)
@@ -70,7 +67,7 @@ fn Session.run(edit self, command: Command, report: Text?) -> Text {
     }
     :ladder => story.ladder_text(@game.rungs)
     :rules => story.effects(@game.puzzle.rules.room)
-    :report => report else panic("/report is offered only if there is one")
+    :report => report else no_such_command
     :solve => {
       @is_over = true
       @is_given_up = true
@@ -88,7 +85,8 @@ fn Session.say(edit self, word: Str, report: Text?) -> Text {
   proved require not @is_over
 
   @game.say(word) catch reason {
-    tip = if command_named(word, report) is none { "" } else { " For the command, type /{word}." }
+    is_command = Command.from_name(word) is some(command) and command.is_offered(report)
+    tip = if is_command { " For the command, type /{word}." } else { "" }
     return story.refusal(@game, reason) + tip
   }
 
@@ -163,6 +161,6 @@ pub fn Session.answer(edit self, line: [u8], report: Text? = none) -> Text {
   typed = normalized(line)
   if typed.is_empty() { return story.status(@game) }
   name = typed.strip_prefix("/") else return @say(typed, report)
-  command = command_named(name, report) else return "There's no such command. Try /help."
+  command = Command.from_name(name) else return no_such_command
   @run(command, report)
 }
