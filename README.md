@@ -26,6 +26,9 @@ the last, or would take the flock below zero or beyond what the room holds.
 | `/undo`, `/restart` | take back one rung, or all of them |
 | `/ladder`, `/rules`, `/help` | show your ladder, the slips' effects or the commands |
 | `/solve`, `/quit` | end the game, with or without showing par's ladder |
+| `/report` | in lessons only, shows your marks so far |
+
+If following a hint would finish over par, it also says how many rungs to undo to make par.
 
 The built-in list has about 2,450 everyday words of two to four letters. A supplied list has words
 of any length, separated by spaces or lines, in either case. An entry with anything but the letters
@@ -35,6 +38,22 @@ the list is nearly every possible spelling.
 
 If no puzzle of your par turns up, you get a shorter one and a warning. On the built-in list, that
 begins to happen at about par 15.
+
+## An apprenticeship
+    tmp/main --lessons 5                        # five puzzles, from par 2 to par 6
+    tmp/main --lessons 5 --save tmp/place.json  # the same, saved after every change
+    tmp/main --save tmp/place.json              # carry on from there
+
+You can have 1 to 12 lessons. The first has the seed and par that you give, and each later one adds
+one to both. A win earns 10 marks, less 1 for each rung over par and 2 for each hint, but at least 1.
+`/solve` earns 0, and goes on to the next lesson. `/undo` and `/restart` are free. The report at the
+end gives the options that deal the same lessons again.
+
+With `--save`, you can stop in any way, even by killing the program, and resume on the same rung with
+the same hints and marks. If you supplied a list, give the same words again. A save that's damaged,
+or that doesn't match your options or words, is refused and left as it is. If a change can't be
+saved, or another run has changed the file, the program says so and exits with 2. A save's ladders
+are checked against the rules, but it isn't sealed against someone who edits their own marks.
 
 ## What's proved
 These hold for every word list, seed and typed line.
@@ -49,8 +68,8 @@ These hold for every word list, seed and typed line.
 - **`/undo`** takes back one rung, and **`/restart`** takes back all of them. No other command
   changes your ladder.
 - **A win** is announced exactly when your top rung has both the target word and the target flock.
-  Play stops then, or at `/solve`, `/quit` or the end of input, and otherwise only if input can't be
-  read. Until then, each line is answered, and each answer is printed once.
+  A single puzzle stops then, or at `/solve`, `/quit` or the end of input, and otherwise only if input
+  can't be read. Until then, each line is answered, and each answer is printed once.
 - **A deal** has one doubling, three different additions and three different removals, of 1 to 5
   ducks, a room for 18 to 30, and a starting flock of 5 to 9. The charm is never the starting word.
   A list is refused only if no two of its words are one edit apart.
@@ -58,9 +77,21 @@ These hold for every word list, seed and typed line.
   the par that you asked for.
 - **`/hint`** finds a shortest way to both targets from your ladder as it stands. It takes back only
   rungs from which no ladder of any length would win.
+- **A hint sends you back for par** exactly when following it would finish over par. Par can be made
+  from the rung that it names, and from no higher one.
+- **Marks** are as given above, for the lesson's own par, ladder and hints. Only a win at par without
+  hints earns 10. Every `/hint` is counted, and none is refunded.
+- **Your total** grows by what a lesson earned as it ends, at a win or `/solve`, and no other line
+  changes it or a finished lesson.
+- **In lessons,** each answer goes to the function that prints it, and that prints only once the
+  save, if there is one, has succeeded or has nothing new to write.
+- **A resume** that succeeds has just the finished lessons, words and hints that it was given, and
+  every ladder in it keeps the rules. A lesson that was really finished is never refused, and a real
+  game's words bring back that game on the same puzzle. The trip through the file is only tested.
 - **No crash or endless search** can happen while the list is split into words, a puzzle is dealt and
-  shown, or a line is answered. That leaves out running out of memory, and overflow in the counts of
-  hints and of searched words. It doesn't say how long a search takes.
+  shown, or a line is answered within it. That leaves out running out of memory, overflow in the
+  counts of hints and of searched words, and the code for reports, saves and going from one lesson to
+  the next. It doesn't say how long a search takes.
 
 The proofs are about values, and stop where those are put into words.
 
@@ -74,5 +105,10 @@ The proofs are about values, and stop where those are put into words.
 - That a word is compared only with those that might be its neighbors, which keeps a deal quick.
 - Reading options and files, trimming a typed line and folding its case, and the exit codes.
 - That `/moves`, `/ladder`, `/rules`, `/solve` and `/help` each show the right thing.
+- That lessons open in turn, each with its own warning, and what `/report` shows.
+- That stopping changes nothing. Generated games are resumed before every line and compared with
+  unbroken ones. The whole program is simulated with kills, power cuts and failing disks, and with
+  two runs on one save.
+- Refusing a damaged save, other options or other words, and leaving the file as it was.
 
 That model also checks par, hints, dead ends and every word's neighbors on the built-in list.
