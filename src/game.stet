@@ -72,7 +72,6 @@ pub fn Game.replay(take puzzle: Puzzle, words: [Text]) -> Game? {
   spec dealt = puzzle
   var game = Game.new(puzzle)
   for at, word in words {
-    invariant identical(game.puzzle, dealt) and stops_at_a_win(game)
     invariant game.rungs.size == at + 1 and every i in 0..at { game.rungs[i + 1].word == words[i] }
     invariant every played: Game {
       if identical(played.puzzle, dealt) and words_of(played.rungs) == words {
@@ -227,6 +226,8 @@ pub fn Game.retreat_for_par(self, advice: Hint) -> Retreat? {
   var kept: Size = 0, lost = min(hinted, par + 1)
   while lost - kept > 1 {
     invariant kept < lost <= min(hinted, par + 1)
+
+    // Par can always be made from one end of the range, and never from the other.
     invariant can_make_par(self, kept) and not can_make_par(self, lost)
 
     middle = (kept + lost) / 2

@@ -135,8 +135,6 @@ pub fn Rules.allows(self, rungs: [Rung]) -> Bool {
   start = rungs.first() else return false
   if @lexicon.find(start.word) is none or start.flock > @room.capacity { return false }
   for at in 1..rungs.size {
-    invariant is_ladder(self, rungs[..at])
-
     next = @step(rungs[at - 1], rungs[at].word) catch _ { return false }
     if next != rungs[at] { return false }
   }
