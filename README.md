@@ -49,11 +49,12 @@ one to both. A win earns 10 marks, less 1 for each rung over par and 2 for each 
 `/solve` earns 0, and goes on to the next lesson. `/undo` and `/restart` are free. The report at the
 end gives the options that deal the same lessons again.
 
-With `--save`, you can stop in any way, even by killing the program, and resume on the same rung with
-the same hints and marks. If you supplied a list, give the same words again. A save that's damaged,
-or that doesn't match your options or words, is refused and left as it is. If a change can't be
-saved, or another run has changed the file, the program says so and exits with 2. A save's ladders
-are checked against the rules, but it isn't sealed against someone who edits their own marks.
+With `--save`, you can stop in any way, even by killing the program, and resume on the same rung
+with the same hints and marks. If you supplied a list, give the same words again. A save that's cut
+short, or that doesn't match your options or words, is refused and left as it is. If a change can't
+be saved, or another run has changed the file, the program says so and exits with 2. A save's
+ladders are checked against the rules, but it isn't sealed against someone who edits their own
+marks.
 
 ## What's proved
 These hold for every word list, seed and typed line.
@@ -109,6 +110,6 @@ The proofs are about values, and stop where those are put into words.
 - That stopping changes nothing. Generated games are resumed before every line and compared with
   unbroken ones. The whole program is simulated with kills, power cuts and failing disks, and with
   two runs on one save.
-- Refusing a damaged save, other options or other words, and leaving the file as it was.
+- Refusing a file that isn't a whole save, other options or other words, and leaving the file as it was.
 
 That model also checks par, hints, dead ends and every word's neighbors on the built-in list.
