@@ -1,10 +1,7 @@
 # Notes
 
 ## Open questions
-- **What if two runs use one save at the same time?** The first to change it goes on. The other's
-  next change can't be saved, so it says so and exits with 2. Saving it would erase answered lines.
-- **Which name does the report give a list that was resumed under another?** The one given to this
-  run, since the old one may no longer deal anything.
+None.
 
 ## What must always hold
 1. Every rung of my ladder is a listed word, exactly one edit from the last.
@@ -21,6 +18,8 @@
     without hints earns 10.
 11. When a hint sends me back for par, par can be made from there, and from no higher rung of my
     ladder.
+12. When `/undo` or `/restart` has just taken rungs back, `/redo` gives me exactly the ladder that I
+    had before, flocks and all.
 
 ## Other rules
 ### A puzzle
@@ -44,7 +43,13 @@
   nothing outside lessons.
 - If following a hint would finish over par, it adds a line with the fewest rungs to take back, from
   the present top, so that par can still be made.
-- Commands begin with a slash, so `hint` and `undo` can be rungs. A blank line shows where you are.
+- `/redo` reverses the latest `/undo` or `/restart` that it hasn't reversed yet, passing over any
+  that took nothing, and shows where you are. The rungs that it puts back count against par.
+- An accepted word forgets all that could have been put back, even if it's the word that was taken
+  back. No other line does. Each puzzle begins with nothing to put back, and then `/redo` says so
+  and changes nothing.
+- Commands begin with a slash, so `hint`, `undo` and `redo` can be rungs. If a command's name is
+  refused as a word, the refusal says how to type the command. A blank line shows where you are.
 - Without lessons, a run is one puzzle, and exits with 0 after a win or `/solve`. Any run exits with
   0 after `/quit` or the end of input, and with 2 for a bad option, input that can't be read, or a
   list with no two words one edit apart. It exits with 101 if its output can't be written.
@@ -57,20 +62,25 @@
   the lesson, says what it earned and opens the next. After the last, the report is printed and the
   run exits with 0.
 - A win earns 10, less 1 for each rung over the dealt par and 2 for each `/hint` in that lesson, but
-  at least 1. `/solve` earns 0. `/undo` and `/restart` are free, and refund no hints.
+  at least 1. `/solve` earns 0. `/undo`, `/restart` and `/redo` are free, and refund no hints.
 - `/report` exists only in lessons. It gives the options that deal the apprenticeship again, a line
-  for each finished lesson, and the total, out of 10 for each of those.
+  for each finished lesson, and the total, out of 10 for each of those. It names a supplied list as
+  this run was given it, even if the save began under another name.
 
 ### A saved place
 - Nothing is written without `--save`. A new save needs `--lessons`, and is written before the first
   opening.
 - Each change is saved before its answer is printed. If that fails, the run says so and exits with
   2, without the answer. A line that changes nothing writes nothing.
+- If two runs use one save, the first to change it goes on. The other's next change can't be saved,
+  so it says so and exits with 2.
+- What `/redo` could put back is saved too, as rule 9 needs. A save from before `/redo` resumes with
+  nothing to put back.
 - `/quit` and the end of input leave a lesson unfinished. Resuming prints its line, any warning and
   its opening, on the top rung. A finished apprenticeship prints only its report.
 - On resuming, `--lessons`, `--seed` and `--par` may be left out, and are refused if they differ
   from how it began. A supplied list must be given again, and any list must have the same words.
   Its name, order, case, repeats and skipped entries don't matter.
 - A save is refused if it's empty, cut short or not a save, or if any lesson's ladder breaks the
-  rules or goes on past a win.
+  rules or goes on past a win, or if `/redo` would put back rungs that break the rules or win.
 - A refusal gives its reason on standard error, exits with 2 and leaves the file untouched.
