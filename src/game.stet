@@ -5,7 +5,8 @@ import ./search
 
 pub type Game {
   pub readonly puzzle: Puzzle,
-  pub readonly rungs: List<Rung>,  // including the start
+  pub readonly rungs: List<Rung>,             // including the start
+  pub readonly taken: List<List<Rung>> = [],  // by each undo or restart, with the latest last
 }
   claim ladder.is_ladder(@puzzle.rules, @rungs) and @rungs[0] == @puzzle.start()
   // Whatever the effects are, nobody owes ducks and no duck is left outside.
@@ -29,7 +30,7 @@ pub fn Game.is_won(self) -> Bool {
   @top() == @puzzle.target()
 }
 
-// Adds a rung, or fails with the referee's Refusal.
+// Adds a rung and forgets those that were taken back, or fails with the referee's Refusal.
 pub fn Game.say(edit self, word: Str) {
   claim succeeds == ladder.is_allowed(@puzzle.rules, (old self).top(), word)
   claim if succeeds { @rungs == old @rungs + [@top()] and @top().word == word }
@@ -37,6 +38,7 @@ pub fn Game.say(edit self, word: Str) {
   claim identical(@puzzle, old @puzzle)
 
   @rungs.push(@puzzle.rules.step(@top(), word))
+  @taken.clear()
 }
 
 // The words that the player said to build these rungs.
@@ -92,14 +94,21 @@ pub fn Game.undo(edit self) -> Bool {
   claim @rungs == (old @rungs)[..max((old @rungs).size - 1, 1)]
 
   if @height() == 0 { return false }
-  @rungs.truncate(@height())
+  @taken.push(@rungs.split_off(@height()))
   true
 }
 
 pub fn Game.restart(edit self) {
   claim @rungs == [@puzzle.start()]
 
-  @rungs.truncate(1)
+  if @height() > 0 { @taken.push(@rungs.split_off(1)) }
+}
+
+// Reverses the latest undo or restart that it hasn't yet, or returns false if there's none.
+pub fn Game.redo(edit self) -> Bool {
+  latest = @taken.pop() else return false
+  @rungs.append(latest)
+  true
 }
 
 // Returns every rung that could come next, in alphabetical order.

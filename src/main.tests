@@ -255,6 +255,78 @@ test "the report's options deal the same lessons, if the seed was random" with s
   })
 }
 
+// Returns the answers to these lines, which are typed after the entries in seed 3's puzzle.
+fn answers_after(entries: Str, lines: Str) -> List<Text> {
+  before = run_command("--seed 3", input: typed(entries)).stdout
+  screen = run_command("--seed 3", input: typed(entries) + lines).stdout
+  answers = screen.strip_prefix(before) else panic("the same lines get the same answers")
+  answers.trim_suffix("\n\n").split_text("\n\n").map(answer => "{answer}")
+}
+
+// What seed 3's puzzle shows for a rung.
+fn on_rung(height: Int, word: Str, flock: Int) -> Text {
+  room = "🦆".repeat(flock) + " .".repeat(26 - flock)
+  "[{room}]\nRung {height}: {word} with {flock} ducks. You need GEAR with 15 ducks."
+}
+
+const no_redo = "There's no rung to put back."
+
+test "each /redo puts back one undone rung, and shows only where I am" with scenarios {
+  with_tool(() => {
+    expect answers_after("beat bear gear /undo /undo", typed("/redo /redo /redo"))
+      == [on_rung(2, "BEAR", 12), on_rung(3, "GEAR", 8), no_redo]
+  })
+}
+
+test "/redo reverses a whole /restart, and then the /undo before it" with scenarios {
+  with_tool(() => {
+    answers = answers_after("beat bear ear /undo /restart", typed("/redo /redo gear"))
+    expect answers[..2] == [on_rung(2, "BEAR", 12), on_rung(3, "EAR", 16)]
+    expect answers[2].ends_with("That's par, in 4 rungs.")
+  })
+}
+
+test "rungs that were put back together can be undone one at a time" with scenarios {
+  with_tool(() => {
+    expect answers_after("beat bear /restart /redo", typed("/undo /redo /redo"))
+      == [on_rung(1, "BEAT", 16), on_rung(2, "BEAR", 12), no_redo]
+  })
+}
+
+test "/redo passes over an /undo or /restart that took nothing" with scenarios {
+  with_tool(() => {
+    expect answers_after("", "/redo\n") == [no_redo]
+    expect answers_after("/redo beat /undo /undo /restart", typed("/redo /redo"))
+      == [on_rung(1, "BEAT", 16), no_redo]
+  })
+}
+
+test "refused words, blank lines and other commands leave /redo its rungs" with scenarios {
+  with_tool(() => {
+    expect answers_after("beat bear /undo", "zzz\n\n/moves\n/hint\nredo\n/redo\n")[4..] == [
+      "That's more than one letter from BEAT. For the command, type /redo.",
+      on_rung(2, "BEAR", 12),
+    ]
+  })
+}
+
+test "an accepted word leaves nothing to put back, even if it was taken back" with scenarios {
+  with_tool(() => {
+    expect answers_after("beat bear /restart beet", typed("/redo /ladder"))
+      == [no_redo, "BET 8 > BEET 16"]
+    expect answers_after("beat bear /undo /undo beat", "/redo\n") == [no_redo]
+  })
+}
+
+test "/redo costs no marks, and doesn't reach into an earlier lesson" with scenarios {
+  with_tool(() => {
+    input = typed("beat bear ear /restart /redo gear buck /undo /solve /redo")
+    screen = run_command("--lessons 3 --seed 3 --par 4", input: input).stdout
+    expect screen.contains("Lesson 1 earns 10 of 10 marks.") and screen.contains("Rung 1: BUCK")
+    expect screen.contains("Lesson 3 of 3.") and screen.ends_with("\n\n{no_redo}\n\n")
+  })
+}
+
 fn resume(entries: Str) -> Text {
   result = run_command("--save place", input: typed(entries))
   expect result.exit_code == 0 and result.stderr == ""

@@ -10,6 +10,7 @@ table Command | summary: Str {
   hint        | "ask for the next rung toward both the charm and the flock"
   undo        | "take back the last rung"
   restart     | "go back to the first word"
+  redo        | "put back what /undo or /restart took"
   ladder      | "show your ladder so far"
   rules       | "show what each slip does"
   report      | "show your marks for the lessons so far"
@@ -65,6 +66,7 @@ fn Session.run(edit self, command: Command, report: Text?) -> Text {
       @game.restart()
       story.status(@game)
     }
+    :redo => if @game.redo() { story.status(@game) } else { "There's no rung to put back." }
     :ladder => story.ladder_text(@game.rungs)
     :rules => story.effects(@game.puzzle.rules.room)
     :report => report else no_such_command
@@ -132,9 +134,9 @@ pub fn Session.answer(edit self, line: [u8], report: Text? = none) -> Text {
     }
   }
 
-  // Only two commands move the player, and nothing changes the puzzle.
+  // Only three commands move the player, and nothing changes the puzzle.
   claim if entry.is_empty() or entry.starts_with("/") {
-    entry == "/undo" or entry == "/restart" or @game.rungs == earlier.rungs
+    entry == "/undo" or entry == "/restart" or entry == "/redo" or @game.rungs == earlier.rungs
   }
 
   claim if entry == "/undo" {

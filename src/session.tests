@@ -53,6 +53,60 @@ test "undo and restart take rungs back" {
   expect after(["bat", "hat", "/restart"]) == after([""])
 }
 
+test "/redo shows a rung as /undo does, even one with no moves" {
+  rules = fixtures.small_rules("bat cat cot")
+  var session = Session.new(Game.new(Puzzle.new(rules, Rung { word: "cat", flock: 6 }, ["bat"])))
+  for line in ["cot", "/undo"] { _ = session.answer(line) }
+  expect session.answer(" /REDO ") == """
+    [🦆🦆🦆🦆🦆🦆🦆🦆🦆🦆🦆🦆]
+    Rung 1: COT with 12 ducks. You need BAT with 7 ducks.
+    No word will work from here. Try /undo.
+    """
+}
+
+test "rungs that are put back count against par" {
+  expect after(["coat", "cat", "bat", "hat", "/restart", "/redo", "cat", "coat", "cot"])
+    .ends_with("That's 7 rungs, 5 over par.")
+}
+
+type Line = move(pick: u8) | undo | restart | redo | other(pick: u8)
+
+const idle_lines: List<Text> = ["", "dog", "redo", "/moves", "/hint", "/ladder", "/help", "/fly"]
+
+// The model keeps the whole ladder from before each /undo or /restart that took something.
+test "after any play, /redo goes back through the ladders that I had" (lines: List<Line>) {
+  var session = Session.new(small_game()), earlier = List<List<Rung>>()
+  for line in lines {
+    if session.is_over { return }
+    before = copy session.game.rungs
+    match line {
+      :move(pick) => {
+        moves = session.game.moves()
+        if moves.is_empty() { continue }
+        _ = session.answer(moves[Int(pick) % moves.size].word)
+        earlier.clear()
+      }
+      :undo | :restart => {
+        _ = session.answer(if line is :undo { "/undo" } else { "/restart" })
+        if before.size > 1 { earlier.push(before) }
+      }
+      :redo => {
+        answer = session.answer("/redo")
+        expect (answer == "There's no rung to put back.") == earlier.is_empty()
+        expect session.game.rungs == (earlier.pop() else before)
+      }
+      :other(pick) => _ = session.answer(idle_lines[Int(pick) % idle_lines.size])
+    }
+  }
+
+  if session.is_over { return }
+  for rungs in reverse earlier {
+    expect session.answer("/redo") == story.status(session.game) and session.game.rungs == rungs
+  }
+
+  expect session.answer("/redo") == "There's no rung to put back."
+}
+
 test "the moves are grouped by flock, without those that the room forbids" {
   expect after(["coat", "cat", "/moves"]) == """
     From CAT with 2 ducks, you can say:
@@ -84,6 +138,12 @@ test "a command's name can be a rung" {
   expect session.answer("hint").contains("That's par")
 }
 
+test "redo without its slash can be a rung" {
+  rules = fixtures.small_rules("red redo")
+  var session = Session.new(Game.new(Puzzle.new(rules, Rung { word: "red", flock: 1 }, ["redo"])))
+  expect session.answer("redo").contains("That's par")
+}
+
 test "giving up shows par's ladder, and ends the game" {
   var session = Session.new(small_game())
   expect session.answer("/solve").ends_with("CAT 5 > COAT 7 > COT 2") and session.is_over
@@ -102,6 +162,7 @@ test "/help lists every command" {
       /hint     ask for the next rung toward both the charm and the flock
       /undo     take back the last rung
       /restart  go back to the first word
+      /redo     put back what /undo or /restart took
       /ladder   show your ladder so far
       /rules    show what each slip does
       /solve    give up, and see par's ladder
