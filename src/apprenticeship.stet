@@ -1,7 +1,7 @@
 // A run of lessons, each of which is a session with a puzzle of its own.
 import json { Json }
 import ./game { Game }
-import ./ladder { Rules }
+import ./ladder { Rules, Rung }
 import ./lexicon { Lexicon }
 import ./marks { Lesson, full_marks }
 import ./puzzle { Par, Puzzle }
@@ -104,8 +104,8 @@ pub fn Apprenticeship.open_lesson(edit self) {
   @session = Session.new(Game.new(@deal()))
 }
 
-// What the player has done in the first unfinished lesson.
-pub data Attempt { words: List<Text>, hints: Size }
+// What the player has done in the first unfinished lesson. Older saves have no `taken`.
+pub data Attempt { words: List<Text>, hints: Size, taken: List<List<Rung>> = [] }
 
 const blank = Attempt { words: [], hints: 0 }
 
@@ -117,7 +117,8 @@ pub data Forbidden {}
 
 pub fn Apprenticeship.progress(self) -> Progress {
   open = @session else return Progress { finished: @finished, current: blank }
-  current = Attempt { words: game.words_of(open.game.rungs), hints: open.hints }
+  words = game.words_of(open.game.rungs)
+  current = Attempt { words, hints: open.hints, taken: open.game.taken }
   Progress { finished: @finished, current }
 }
 
@@ -167,7 +168,8 @@ pub fn Apprenticeship.resume(edit self, progress: Progress) {
     return
   }
 
-  current = Game.replay(@deal(), progress.current.words) else fail Forbidden {}
+  current = Game.replay(@deal(), progress.current.words, progress.current.taken)
+    else fail Forbidden {}
   if current.is_won() { fail Forbidden {} }
   @session = Session.new(current, progress.current.hints)
 }

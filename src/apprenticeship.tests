@@ -5,7 +5,7 @@ fn begin(lessons: LessonCount, seed: Int, par: Par, lexicon: Lexicon) -> Apprent
   Apprenticeship.new(Plan.checked(lessons, seed, par) else panic("it's in range"), lexicon, none)
 }
 
-type Action = wander(pick: u8) | follow_hint | command(pick: u8)
+type Action = wander(pick: u8) | follow_hint | undo | redo | command(pick: u8)
 
 const commands: List<Text> = ["/hint", "/undo", "/restart", "/solve", "/report", "/ladder", "zzz"]
 
@@ -19,6 +19,8 @@ fn line_for(action: Action, playing: Game) -> Text {
       hint = playing.hint()
       if hint.undo > 0 { "/undo" } else { hint.route[1].word }
     }
+    :undo => "/undo"
+    :redo => "/redo"
     :command(pick) => commands[Int(pick) % commands.size]
   }
 }
@@ -65,15 +67,38 @@ fn lesson(ladder: Str, par: Int = 4, charm: Str = "gear") -> Lesson {
 
 const winning = "bet 8, beat 16, bear 12, ear 16, gear 15"
 
-fn resumed(finished: [Lesson], words: [Text] = [], hints: Size = 0) -> Apprenticeship {
+fn resumed(
+  finished: [Lesson],
+  words: [Text] = [],
+  hints: Size = 0,
+  taken: [List<Rung>] = [],
+) -> Apprenticeship {
   var course = begin(2, 3, 4, Lexicon.built_in())
-  course.resume(Progress { finished, current: Attempt { words, hints } })
+  course.resume(Progress { finished, current: Attempt { words, hints, taken } })
   course
 }
 
 test "an open lesson's ladder that the rules forbid isn't resumed" {
   words = each("beat zzz", "bear", "BEAT", "beat beet beat beet beat beet", "beat bear ear gear")
   expect resumed([], words.words().map(word => "{word}")) fails Forbidden {}
+}
+
+test "rungs that /redo couldn't put back under the rules, or that would win, aren't resumed" {
+  [bet, beat, bear, ear, gear] = lesson(winning).rungs else panic("it has five rungs")
+  expect resumed([], taken: [[ear], [beat, bear]]).is_playing()
+
+  forbidden: List<List<List<Rung>>> = [
+    [[]],
+    [[bet]],
+    [[bear]],
+    [[beat], [bear]],
+    [[ear], [beat]],
+    [[Rung { word: "beat", flock: 15 }]],
+    [[beat, Rung { word: "beaz", flock: 12 }]],
+    [[gear], [beat, bear, ear]],
+    [[beat, bear, ear, gear, Rung { word: "bear", flock: 11 }]],
+  ]
+  for taken in forbidden { expect resumed([], taken: taken) fails Forbidden {} }
 }
 
 test "a finished lesson that the rules forbid isn't resumed" {
@@ -98,5 +123,6 @@ test "progress can't run on into another lesson's puzzle, or past the last lesso
   expect resumed([won], ["beat"]) fails Forbidden {}
   expect resumed([won, won]) fails Forbidden {}
   expect resumed([won, given_up], hints: 1) fails Forbidden {}
+  expect resumed([won, given_up], taken: [won.rungs[1..2]]) fails Forbidden {}
   expect resumed([won, given_up, given_up]) fails Forbidden {}
 }

@@ -55,8 +55,20 @@ pub spec fn stops_at_a_win(game: Game) -> Bool {
   every at in 0..game.rungs.size - 1 { game.rungs[at] != game.puzzle.target() }
 }
 
-// Says the words in turn. Returns none if the referee refuses one, or if one comes after a win.
-pub fn Game.replay(take puzzle: Puzzle, words: [Text]) -> Game? {
+// Checks rungs that come from outside. Putting them back has to keep the rules, and mustn't win.
+fn Game.could_have_taken(self, taken: [List<Rung>]) -> Bool {
+  var below = @top()
+  for rungs in reverse taken {
+    if rungs.has(@puzzle.target()) or not @puzzle.rules.allows([below] + rungs) { return false }
+    below = rungs.last() else return false
+  }
+
+  true
+}
+
+// Says the words in turn, and leaves `taken` to be put back. Returns none if the referee refuses a
+// rung, if a word comes after a win, or if putting rungs back would win.
+pub fn Game.replay(take puzzle: Puzzle, words: [Text], taken: [List<Rung>]) -> Game? {
   claim never panics
   claim if result is some(game) {
     identical(game.puzzle, puzzle) and words_of(game.rungs) == words and stops_at_a_win(game)
@@ -85,6 +97,8 @@ pub fn Game.replay(take puzzle: Puzzle, words: [Text]) -> Game? {
     game.say(word) catch _ { return none }
   }
 
+  if not game.could_have_taken(taken) { return none }
+  game.taken = taken
   game
 }
 

@@ -358,6 +358,36 @@ test "a killed apprenticeship resumes with its ladder, hints and marks" with sce
   })
 }
 
+test "a killed apprenticeship resumes with all that /redo could put back" with scenarios {
+  with_tool(() => {
+    process = start_command("{two_lessons} --save place")
+    process.type_text(typed("beat bear ear /undo /restart /ladder"))
+    expect becomes_true(1s, () => process.stdout().ends_with("\nBET 8\n\n"))
+    process.signal(:kill)
+
+    expect resume("/redo /quit").contains(on_rung(2, "BEAR", 12))
+    expect resume("/redo").ends_with("{on_rung(3, "EAR", 16)}\n\n")
+    expect resume("/redo /undo /undo bear").contains(no_redo)
+    expect resume("/redo").ends_with("{no_redo}\n\n")
+    expect resume("ear gear buck /undo /solve").contains("Lesson 1 earns 10 of 10 marks.")
+    expect resume("").ends_with("Total: 10 of 20\n")
+  })
+}
+
+test "a save from before /redo resumes, and isn't written until it changes" with scenarios {
+  with_tool(() => {
+    _ = run_command("{two_lessons} --save place", input: typed("beat bear"))
+    older = saved_text().replace(`,"taken":[]`, "")
+    expect older != saved_text()
+    write_file("place", older)
+
+    expect resume("/redo").ends_with("{on_rung(2, "BEAR", 12)}\n\n{no_redo}\n\n")
+    expect saved_text() == older
+    _ = resume("/restart")
+    expect resume("/redo").ends_with("{on_rung(2, "BEAR", 12)}\n\n")
+  })
+}
+
 // Checks that the command is refused for this reason, and leaves the file as it was.
 fn expect_refusal(arguments: Str, reason: Str) {
   before = read_file("place")
@@ -380,7 +410,10 @@ test "a save is refused with other options or other words, even once it's finish
 
 test "a file that isn't a whole save, or has a forbidden ladder, is refused" with scenarios {
   with_tool(() => {
-    _ = run_command("{two_lessons} --save place", input: typed("beat bear ear gear buck"))
+    _ = run_command(
+      "{two_lessons} --save place",
+      input: typed("beat bear ear gear buck back /undo"),
+    )
     whole = saved_text()
     for damaged in ["", "cat cot", whole[..whole.size / 2]] {
       write_file("place", damaged)
@@ -388,7 +421,7 @@ test "a file that isn't a whole save, or has a forbidden ladder, is refused" wit
       expect_refusal(two_lessons, "the file for --save is empty, cut short or not a save")
     }
 
-    for word in ["bear", "buck"] {
+    for word in ["bear", "buck", "back"] {
       write_file("place", whole.replace(word, "goat"))
       expect_refusal("", "the save holds a ladder that the rules forbid")
     }
@@ -431,9 +464,9 @@ test "a new save isn't made unless its lessons can begin" with scenarios {
 }
 
 test "an answer that can't be saved isn't printed, and others need no disk" with scenarios {
-  line = each("bear", "/hint", "/undo", "/restart", "/solve")
+  line = each("bear", "/hint", "/undo", "/restart", "/redo", "/solve")
   with_tool(() => {
-    _ = run_command("{two_lessons} --save place", input: "beat\n")
+    _ = run_command("{two_lessons} --save place", input: typed("beat bear /undo"))
     before = saved_text()
     harmless = "/moves goat /report"
     screen = resume(harmless)
