@@ -1,5 +1,5 @@
 // A player's climb through one puzzle.
-import ./ladder { Rung }
+import ./ladder { Rules, Rung }
 import ./puzzle { Puzzle }
 import ./search
 
@@ -11,8 +11,22 @@ pub type Game {
   claim ladder.is_ladder(@puzzle.rules, @rungs) and @rungs[0] == @puzzle.start()
   // Whatever the effects are, nobody owes ducks and no duck is left outside.
   claim every rung in @rungs { 0 <= rung.flock <= @puzzle.rules.room.capacity }
+  claim fits_back(@puzzle.rules, @rungs[@rungs.size - 1], @taken)
 
-pub fn Game.new(take puzzle: Puzzle) -> Game { Game { rungs: [puzzle.start()], puzzle } }
+// Putting these back on `top`, the latest first, would keep the rules.
+spec fn fits_back(rules: Rules, top: Rung, taken: [List<Rung>]) -> Bool {
+  (every at in 0..taken.size { ladder.is_ladder(rules, taken[at]) })
+    and (taken.size == 0 or ladder.follows(rules, top, taken[taken.size - 1][0]))
+    and every at in 1..taken.size {
+      ladder.follows(rules, taken[at][taken[at].size - 1], taken[at - 1][0])
+    }
+}
+
+pub fn Game.new(take puzzle: Puzzle) -> Game {
+  claim result.taken.is_empty()
+
+  Game { rungs: [puzzle.start()], puzzle }
+}
 
 pub fn Game.top(self) -> Rung { @rungs[@rungs.size - 1] }
 
@@ -34,6 +48,7 @@ pub fn Game.is_won(self) -> Bool {
 pub fn Game.say(edit self, word: Str) {
   claim succeeds == ladder.is_allowed(@puzzle.rules, (old self).top(), word)
   claim if succeeds { @rungs == old @rungs + [@top()] and @top().word == word }
+  claim if succeeds { @taken.is_empty() }
   claim if fails { identical(self, old self) }
   claim identical(@puzzle, old @puzzle)
 
@@ -50,15 +65,24 @@ pub fn words_of(rungs: [Rung]) -> List<Text> {
   rungs[1..].map(rung => rung.word)
 }
 
-// The game could have been played, since no rung below its top would have won it.
+pub spec fn holds_no_win(puzzle: Puzzle, taken: [List<Rung>]) -> Bool {
+  every rungs in taken { not rungs.has(puzzle.target()) }
+}
+
+// The game could have been played, since no rung but its top would have won it.
 pub spec fn stops_at_a_win(game: Game) -> Bool {
-  every at in 0..game.rungs.size - 1 { game.rungs[at] != game.puzzle.target() }
+  holds_no_win(game.puzzle, game.taken)
+    and every at in 0..game.rungs.size - 1 { game.rungs[at] != game.puzzle.target() }
 }
 
 // Checks rungs that come from outside. Putting them back has to keep the rules, and mustn't win.
 fn Game.could_have_taken(self, taken: [List<Rung>]) -> Bool {
+  claim result == (fits_back(@puzzle.rules, @top(), taken) and holds_no_win(@puzzle, taken))
+
   var below = @top()
-  for rungs in reverse taken {
+  for at, rungs in reverse taken {
+    invariant below == if at == taken.size { @top() } else { taken[at][taken[at].size - 1] }
+
     if rungs.has(@puzzle.target()) or not @puzzle.rules.allows([below] + rungs) { return false }
     below = rungs.last() else return false
   }
@@ -74,10 +98,13 @@ pub fn Game.replay(take puzzle: Puzzle, words: [Text], taken: [List<Rung>]) -> G
     identical(game.puzzle, puzzle) and words_of(game.rungs) == words and stops_at_a_win(game)
   }
 
-  // The words of any game that was really played bring back just that game.
+  claim if result is some(game) { game.taken == taken }
+
+  // The words and taken rungs of any game that was really played bring back just that game.
   claim every played: Game {
     if identical(played.puzzle, puzzle)
         and words_of(played.rungs) == words
+        and played.taken == taken
         and stops_at_a_win(played) {
       result is some(game) and game.rungs == played.rungs
     }
@@ -106,6 +133,7 @@ pub fn Game.replay(take puzzle: Puzzle, words: [Text], taken: [List<Rung>]) -> G
 pub fn Game.undo(edit self) -> Bool {
   claim result == ((old @rungs).size > 1)
   claim @rungs == (old @rungs)[..max((old @rungs).size - 1, 1)]
+  claim @taken == if result { old @taken + [[(old self).top()]] } else { old @taken }
 
   if @height() == 0 { return false }
   @taken.push(@rungs.split_off(@height()))
@@ -114,12 +142,20 @@ pub fn Game.undo(edit self) -> Bool {
 
 pub fn Game.restart(edit self) {
   claim @rungs == [@puzzle.start()]
+  claim @taken == if (old @rungs).size > 1 { old @taken + [(old @rungs)[1..]] } else { old @taken }
 
   if @height() > 0 { @taken.push(@rungs.split_off(1)) }
 }
 
 // Reverses the latest undo or restart that it hasn't yet, or returns false if there's none.
 pub fn Game.redo(edit self) -> Bool {
+  claim result == not (old @taken).is_empty()
+  claim if (old @taken).last() is some(rungs) {
+    @rungs == old @rungs + rungs and @taken == (old @taken)[..(old @taken).size - 1]
+  } else {
+    identical(self, old self)
+  }
+
   latest = @taken.pop() else return false
   @rungs.append(latest)
   true

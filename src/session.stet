@@ -1,6 +1,6 @@
 // Answers each line that the player types.
 import unicode
-import ./game { Game }
+import ./game { Game, holds_no_win }
 import ./ladder
 import ./story
 
@@ -33,9 +33,11 @@ pub type Session {
   claim @is_over or not @is_given_up
   // Play never goes on past a rung that has both the charm and the flock.
   claim @is_over or not @game.rungs.has(@game.puzzle.target())
+  // So /redo can't win.
+  claim holds_no_win(@game.puzzle, @game.taken)
 
 pub fn Session.new(take game: Game, hints: Size = 0) -> Session {
-  proved require not game.rungs.has(game.puzzle.target())
+  proved require not game.rungs.has(game.puzzle.target()) and holds_no_win(game.puzzle, game.taken)
   claim identical(result.game, game) and result.hints == hints and not result.is_over
 
   Session { game, hints }
@@ -128,7 +130,9 @@ pub fn Session.answer(edit self, line: [u8], report: Text? = none) -> Text {
   // A word adds its rung if the rules allow it, and otherwise changes nothing.
   claim if not entry.is_empty() and not entry.starts_with("/") {
     if ladder.is_allowed(earlier.puzzle.rules, earlier.top(), entry) {
-      @game.rungs == earlier.rungs + [@game.top()] and @game.top().word == entry
+      @game.rungs == earlier.rungs + [@game.top()]
+        and @game.top().word == entry
+        and @game.taken.is_empty()
     } else {
       identical(self, old self)
     }
@@ -136,7 +140,7 @@ pub fn Session.answer(edit self, line: [u8], report: Text? = none) -> Text {
 
   // Only three commands move the player, and nothing changes the puzzle.
   claim if entry.is_empty() or entry.starts_with("/") {
-    entry == "/undo" or entry == "/restart" or entry == "/redo" or @game.rungs == earlier.rungs
+    entry == "/undo" or entry == "/restart" or entry == "/redo" or identical(@game, earlier)
   }
 
   claim if entry == "/undo" {
@@ -145,6 +149,24 @@ pub fn Session.answer(edit self, line: [u8], report: Text? = none) -> Text {
 
   claim if entry == "/restart" { @game.rungs == earlier.rungs[..1] }
   claim identical(@game.puzzle, earlier.puzzle)
+
+  // What /undo or /restart took, if anything, is kept as one piece, which /redo puts back.
+  claim if entry == "/undo" or entry == "/restart" {
+    if earlier.rungs.size > 1 {
+      @game.taken == earlier.taken + [earlier.rungs[@game.rungs.size..]]
+    } else {
+      identical(self, old self)
+    }
+  }
+
+  claim if entry == "/redo" {
+    if earlier.taken.last() is some(latest) {
+      @game.rungs == earlier.rungs + latest
+        and @game.taken == earlier.taken[..earlier.taken.size - 1]
+    } else {
+      identical(self, old self)
+    }
+  }
 
   // A hint is about the ladder as it stands, and is passed on as it was found.
   claim (story.hint called) == (entry == "/hint")
@@ -165,4 +187,17 @@ pub fn Session.answer(edit self, line: [u8], report: Text? = none) -> Text {
   name = typed.strip_prefix("/") else return @say(typed, report)
   command = Command.from_name(name) else return no_such_command
   @run(command, report)
+}
+
+// Whatever line has just taken rungs back, /redo gives me exactly the ladder that I had before.
+// Nothing calls this, since its claim is proved for every session and line.
+pub fn redo_gives_back_my_ladder(take session: Session, line: [u8], report: Text?) -> Bool {
+  proved require not session.is_over
+  claim result
+
+  before = copy session.game.rungs
+  _ = session.answer(line, report)
+  if session.game.rungs.size >= before.size { return true }
+  _ = session.answer("/redo", report)
+  session.game.rungs == before
 }
