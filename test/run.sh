@@ -43,6 +43,19 @@ printf '/solve\n/solve\n' | "$PROGRAM" --words large --save big > out
 grep -q 'Total: 0 of 30' out
 grep -q 'par 2, given up, hints 1, marks 0' out
 
+# A ladder of 70,000 rungs, taken back a rung at a time and then all at once, comes back whole.
+awk 'BEGIN {
+  for (lap = 0; lap < 10000; lap++) print "bat\nhat\nhit\nsit\nsat\nset\nbet"
+  print "/ladder"
+  for (rung = 0; rung < 60000; rung++) print "/undo"
+  print "/restart"
+  for (rung = 0; rung <= 60000; rung++) print "/redo"
+  print "/ladder"
+}' > long
+"$PROGRAM" --seed 3 < long > out
+[ "$(grep -c '^Rung 70000: BET with 8 ' out)" = 2 ]
+[ "$(grep ' > ' out | uniq -c | awk '{ print $1 }')" = 2 ]
+
 # A real kill, while the input is still open.
 mkfifo keys
 "$PROGRAM" --lessons 2 --seed 3 --par 4 --save place < keys > out &
