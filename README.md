@@ -24,9 +24,12 @@ the last, or would take the flock below zero or beyond what the room holds.
 | `/moves` | lists the words that you can say next, by the flock that they'd leave |
 | `/hint` | gives the next rung of a shortest way to both targets, or the way out of a dead end |
 | `/undo`, `/restart` | take back one rung, or all of them |
+| `/redo` | puts back what the latest `/undo` or `/restart` took, and then what the one before took |
 | `/ladder`, `/rules`, `/help` | show your ladder, the slips' effects or the commands |
 | `/solve`, `/quit` | end the game, with or without showing par's ladder |
 | `/report` | in lessons only, shows your marks so far |
+
+Once you say a word that's accepted, there's nothing left for `/redo` to put back.
 
 If following a hint would finish over par, it also says how many rungs to undo to make par.
 
@@ -46,15 +49,15 @@ begins to happen at about par 15.
 
 You can have 1 to 12 lessons. The first has the seed and par that you give, and each later one adds
 one to both. A win earns 10 marks, less 1 for each rung over par and 2 for each hint, but at least 1.
-`/solve` earns 0, and goes on to the next lesson. `/undo` and `/restart` are free. The report at the
-end gives the options that deal the same lessons again.
+`/solve` earns 0, and goes on to the next lesson. `/undo`, `/restart` and `/redo` are free. The
+report at the end gives the options that deal the same lessons again.
 
 With `--save`, you can stop in any way, even by killing the program, and resume on the same rung
-with the same hints and marks. If you supplied a list, give the same words again. A save that's cut
-short, or that doesn't match your options or words, is refused and left as it is. If a change can't
-be saved, or another run has changed the file, the program says so and exits with 2. A save's
-ladders are checked against the rules, but it isn't sealed against someone who edits their own
-marks.
+with the same hints and marks, and the same rungs for `/redo` to put back. If you supplied a list,
+give the same words again. A save that's cut short, or that doesn't match your options or words, is
+refused and left as it is. If a change can't be saved, or another run has changed the file, the
+program says so and exits with 2. A save's ladders are checked against the rules, but it isn't
+sealed against someone who edits their own marks.
 
 ## What's proved
 These hold for every word list, seed and typed line.
@@ -66,8 +69,11 @@ These hold for every word list, seed and typed line.
   the room, and is never below zero.
 - **A word** that keeps those rules is always accepted, and the moves that are found for `/moves`
   are just those words. A refused word changes nothing, and the reason that's found for it is true.
-- **`/undo`** takes back one rung, and **`/restart`** takes back all of them. No other command
-  changes your ladder.
+- **`/undo`** takes back one rung, and **`/restart`** takes back all of them.
+- **`/redo`** puts back what the latest of those took, passing over any that took nothing or that
+  it has reversed already. Straight after one that took rungs, it gives you exactly the ladder that
+  you had, flocks and all. With nothing to put back, it changes nothing. An accepted word forgets
+  all that could be put back. No other command changes that, or your ladder.
 - **A win** is announced exactly when your top rung has both the target word and the target flock.
   A single puzzle stops then, or at `/solve`, `/quit` or the end of input, and otherwise only if input
   can't be read. Until then, each line is answered, and each answer is printed once.
@@ -86,9 +92,10 @@ These hold for every word list, seed and typed line.
   changes it or a finished lesson.
 - **In lessons,** each answer goes to the function that prints it, and that prints only once the
   save, if there is one, has succeeded or has nothing new to write.
-- **A resume** that succeeds has just the finished lessons, words and hints that it was given, and
-  every ladder in it keeps the rules. A lesson that was really finished is never refused, and a real
-  game's words bring back that game on the same puzzle. The trip through the file is only tested.
+- **A resume** that succeeds has just the finished lessons, words, hints and rungs to put back that
+  it was given, and every ladder in it keeps the rules. A lesson that was really finished is never
+  refused, and a real game's words and rungs to put back bring back that game on the same puzzle.
+  The trip through the file is only tested.
 - **No crash or endless search** can happen while the list is split into words, a puzzle is dealt and
   shown, or a line is answered within it. That leaves out running out of memory, overflow in the
   counts of hints and of searched words, and the code for reports, saves and going from one lesson to
@@ -105,11 +112,12 @@ The proofs are about values, and stop where those are put into words.
   included, a deal stops looking after a while, and only some seeds are checked.
 - That a word is compared only with those that might be its neighbors, which keeps a deal quick.
 - Reading options and files, trimming a typed line and folding its case, and the exit codes.
-- That `/moves`, `/ladder`, `/rules`, `/solve` and `/help` each show the right thing.
+- That `/moves`, `/redo`, `/ladder`, `/rules`, `/solve` and `/help` each show the right thing.
 - That lessons open in turn, each with its own warning, and what `/report` shows.
 - That stopping changes nothing. Generated games are resumed before every line and compared with
   unbroken ones. The whole program is simulated with kills, power cuts and failing disks, and with
   two runs on one save.
+- That a save from before `/redo` still resumes, with nothing to put back.
 - Refusing a file that isn't a whole save, other options or other words, and leaving the file as it was.
 
 That model also checks par, hints, dead ends and every word's neighbors on the built-in list.
