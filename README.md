@@ -60,48 +60,51 @@ program says so and exits with 2. A save's ladders are checked against the rules
 sealed against someone who edits their own marks.
 
 ## What's proved
-These hold for every word list, seed and typed line.
+These hold for every word list, seed and typed line. They're about what the game works out. The
+words and numbers that it prints to tell you are only tested.
+
+### A puzzle
+Each lesson is a puzzle too. But that a lesson hands every line to its puzzle, and keeps what comes
+of it, is only tested.
 - **The list** is exactly the file's entries that are all letters, in lower case, and the rest are
   counted as skipped.
 - **Every rung** of your ladder is in that list, and is exactly one edit from the last.
-- **The flock** doubles, grows or shrinks by exactly the effect that was dealt to that kind of slip.
-  Every edit is of just one kind, which the claims define from its letters. The flock always fits
-  the room, and is never below zero.
-- **A word** that keeps those rules is always accepted, and the moves that are found for `/moves`
-  are just those words. A refused word changes nothing, and the reason that's found for it is true.
+- **The flock** doubles, grows or shrinks by exactly the effect that was dealt to that kind of slip,
+  and every edit is of just one kind. The flock always fits the room, and is never below zero.
+- **A word** that keeps those rules is always accepted, and `/moves` finds just those words. A
+  refused word changes nothing, and the reason for refusing it is true.
 - **`/undo`** takes back one rung, and **`/restart`** takes back all of them.
-- **`/redo`** puts back what the latest of those took, passing over any that took nothing or that
-  it has reversed already. Straight after one that took rungs, it gives you exactly the ladder that
-  you had, flocks and all. With nothing to put back, it changes nothing. An accepted word forgets
-  all that could be put back. No other command changes that, or your ladder.
+- **`/redo`** reverses the latest `/undo` or `/restart` that took rungs and hasn't been reversed yet.
+  Straight after one, it gives you exactly the ladder that you had, flocks and all. With nothing to
+  put back, it changes nothing. An accepted word leaves nothing to put back.
+- **No other command** changes your ladder, or what `/redo` could put back.
 - **A win** is announced exactly when your top rung has both the target word and the target flock.
-  A single puzzle stops then, or at `/solve`, `/quit` or the end of input, and otherwise only if input
-  can't be read. Until then, each line is answered, and each answer is printed once.
+- **A single puzzle** stops at a win, `/solve`, `/quit` or the end of input, and otherwise only if
+  input or output fails. Until then, each line is answered, and each answer is printed once.
 - **A deal** has one doubling, three different additions and three different removals, of 1 to 5
   ducks, a room for 18 to 30, and a starting flock of 5 to 9. The charm is never the starting word.
   A list is refused only if no two of its words are one edit apart.
 - **Par** is the length of a real ladder to both targets, and no ladder is shorter. It's never above
   the par that you asked for.
-- **`/hint`** finds a shortest way to both targets from your ladder as it stands. It takes back only
-  rungs from which no ladder of any length would win.
+- **`/hint`** finds a shortest way to both targets from your ladder as it stands. It calls a rung a
+  dead end only if no ladder from there could win. Every `/hint` is counted, and none is refunded.
 - **A hint sends you back for par** exactly when following it would finish over par. Par can be made
   from the rung that it names, and from no higher one.
-- **Marks** are as given above, for the lesson's own par, ladder and hints. Only a win at par without
-  hints earns 10. Every `/hint` is counted, and none is refunded.
+- **No crash or endless search** can happen while the list is split into words, a word is answered,
+  or a search for a deal, a hint or `/moves` runs, unless memory runs out. That doesn't say how long a
+  search takes. That the rest doesn't crash is only tested: choosing among deals, the rest of each
+  command, reports, saves and going from one lesson to the next.
+
+### Marks and saves
+- **Marks** are as given above, for the lesson's own par, ladder and count of hints. Only a win at
+  par without hints earns 10.
 - **Your total** grows by what a lesson earned as it ends, at a win or `/solve`, and no other line
   changes it or a finished lesson.
-- **In lessons,** each answer goes to the function that prints it, and that prints only once the
-  save, if there is one, has succeeded or has nothing new to write.
+- **With `--save`,** an answer is printed only after saving has succeeded, or has found nothing new
+  to write. That the file then holds your latest line is only tested.
 - **A resume** that succeeds has just the finished lessons, words, hints and rungs to put back that
-  it was given, and every ladder in it keeps the rules. A lesson that was really finished is never
-  refused, and a real game's words and rungs to put back bring back that game on the same puzzle.
-  The trip through the file is only tested.
-- **No crash or endless search** can happen while the list is split into words, a puzzle is dealt and
-  shown, or a line is answered within it. That leaves out running out of memory, overflow in the
-  counts of hints and of searched words, and the code for reports, saves and going from one lesson to
-  the next. It doesn't say how long a search takes.
-
-The proofs are about values, and stop where those are put into words.
+  were read from the save, and every ladder in it keeps the rules. Given the same puzzle, your words
+  rebuild the same ladder. That a real save is accepted, and opens the same puzzle, is only tested.
 
 ## What's only tested
 - All the wording, including the numbers in it. The opening and `/rules` are compared with fixed
