@@ -49,3 +49,42 @@ long wander, with `--seed 2 --par 13`, took 21. The built-in list isn't affected
 - Byte order marks, CR LF, capitals, bytes that aren't UTF-8, a 50 MB line, and the program piped
   into itself.
 - Lists with a million repeats, 500,000 words without neighbors, or words of two million letters.
+
+## 2027-01-07, of 42442f3
+No new bug. This review looked where the one above didn't. The code hasn't changed since, so that
+one's slow hint and its five questions are still open.
+
+### For the owner to decide
+- **A hint can cost marks and never be shown.** It happens if the run ends after the hint is saved
+  and before it's printed. With `--lessons 2 --seed 3 --par 4 --save place` in a terminal, type
+  Ctrl-S, `/hint` and Ctrl-C. The save counts a hint that wasn't shown. Without Ctrl-S the window is
+  one sync of the disk, and a resumed win at par then earned 8. The ticket asked for saving first,
+  but rule 9 says that stopping never loses a mark. Should a resume show that hint?
+- **"Couldn't save" can be said of a change that was kept.** If the last sync of a save fails, the
+  run exits with 2, and the file has the change anyway. On a new save with those options, type
+  `/hint` into `strace -e inject=fsync:error=EIO:when=3 tmp/main --save place`. No hint is shown,
+  and `beat`, `bear`, `ear`, `gear` then earns 8.
+- **Par is first lowered at 13,** where README.md says "about par 15", so plain lessons can reach it.
+  The last of `--lessons 12 --seed 316` gets par 12, with its warning. On the built-in list it
+  happened for 1 seed in 600 at par 13, 5 in 150 at par 14, and 15 in 150 at par 15.
+- **A few puzzles are shut in among two or three words.** `--seed 902` can only reach EDGE, EDGY and
+  EDDY, and par's ladder goes back and forth. At par 4, that's 4 seeds in 2,000 on the built-in
+  list, and 15 in 300 on a list of 175,000 entries taken from Python's library.
+- **A pasted word with a no-break space beside it** gets "That word isn't in the spellbook.", though
+  it looks right. Plain spaces are trimmed.
+
+### Tried, and found right
+- A real terminal: Ctrl-C, Ctrl-D in mid-line, a hangup, arrow keys, a paste that runs into the next
+  lesson, and non-blocking input. Ctrl-C during a slow hint stops the run, and costs nothing.
+- Four errors, a kill and an interrupt at each of 84 system calls in a resume and a save. The save
+  was always whole, had every answer that was shown, and resumed, leaving no stray file.
+- 150 races of eight runs on one save, new or old. It counted just the hints that were shown.
+- A reader that stalls for 75 seconds, each standard stream closed, a list from a pipe, a list in
+  UTF-16, and save names of 255 bytes, with a newline or with bytes that aren't UTF-8.
+- 150 saves written by the program as it was before `/redo`. Each resumed as an unbroken run goes on.
+- 50,000 answers against a separate model, for the wording of refusals and their tips, the room's
+  picture, fizzles, being stuck and wins.
+- 12,350 deals on the built-in list, at pars from 1 to 30. Above par 1, the obvious ladder always
+  failed, and no deal took half a second.
+- Twelve lessons with a hint in each took 5 seconds on the list of 175,000, and 49 on the one of
+  500,000. On the first, the slowest hint in wanders of up to 200 rungs took under 5 seconds.
