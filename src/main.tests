@@ -536,3 +536,57 @@ test "however two runs overlap, each hint that was given is counted" with scenar
     expect given > 0 and run_command(command, input: "/solve\n").stdout.contains("hints {given},")
   })
 }
+
+// What a resume shows after its opening, which has to end on this rung.
+fn after_opening(rung: Str) -> Text {
+  (_, some(rest)) = resume("").cut_text("{rung}\n\n") else panic("it opens on {rung}")
+  "{rest}"
+}
+
+// What /hint prints in seed 3's puzzle, if there's no need to go back.
+fn muttered(left: Int, word: Str, flock: Int) -> Text {
+  "The eldest duck mutters: \"You can finish in {left} rungs. First say {word}, for {flock} ducks.\"\n"
+}
+
+test "every resume shows my latest hint again, free, until the lesson changes" with scenarios {
+  with_tool(() => {
+    _ = run_command("{two_lessons} --save place", input: typed("beat /hint zzz /moves /quit"))
+    before = saved_text()
+    for _ in 0..2 {
+      expect after_opening(on_rung(1, "BEAT", 16)) == "{muttered(3, "BEAR", 12)}\n"
+      expect saved_text() == before
+    }
+
+    expect resume("bear ear gear").contains("Lesson 1 earns 8 of 10 marks.")
+    expect after_opening("Rung 0: YUCK with 8 ducks. You need BAND with 18 ducks.") == ""
+  })
+}
+
+test "a resume shows a hint's way back to par too, but not after /undo and /redo" with scenarios {
+  with_tool(() => {
+    _ = run_command("{two_lessons} --save place", input: typed("beat bear gear /hint"))
+    expect after_opening(on_rung(3, "GEAR", 8))
+      == "{muttered(6, "EAR", 12)}For par, undo 1 rung, to BEAR with 12 ducks.\n\n"
+
+    _ = resume("/undo /redo")
+    expect after_opening(on_rung(3, "GEAR", 8)) == ""
+  })
+}
+
+test "a hint that was saved but never printed is shown when I resume" with scenarios {
+  with_tool(() => {
+    process = start_command("{two_lessons} --save place")
+    expect becomes_true(1s, () => process.stdout().contains("Rung 0"))
+
+    // The save's last sync fails, when the new file is already in place.
+    set_disk_fault(:error_after(1))
+    process.type_text("/hint\n")
+    expect process.wait_for_exit(1s) == 2 and not process.stdout().contains("eldest duck")
+    expect process.stderr().starts_with("ducks: couldn't save: ")
+    expect saved_text().contains(`"hints":1`)
+    set_disk_fault(:ok)
+
+    expect after_opening(on_rung(0, "BET", 8)) == "{muttered(4, "BEAT", 16)}\n"
+    expect resume("/hint beat bear ear gear /report").contains("won in 4, hints 2, marks 6\n")
+  })
+}
