@@ -4,6 +4,8 @@ import server/scenarios {
   CommandResult, becomes_true, read_file, run_command, set_disk_fault, start_command, write_file,
 }
 
+const seven_words = "cold cord card ward warm word worm"
+
 fn with_tool(scene: fn()) {
   scenarios.run(
     main,
@@ -13,6 +15,7 @@ fn with_tool(scene: fn()) {
       ("apart", "duck goose"),
       ("empty", ""),
       ("pair", "cat cot"),
+      ("seven", seven_words),
     ],
     scene,
   )
@@ -588,5 +591,67 @@ test "a hint that was saved but never printed is shown when I resume" with scena
 
     expect after_opening(on_rung(0, "BET", 8)) == "{muttered(4, "BEAT", 16)}\n"
     expect resume("/hint beat bear ear gear /report").contains("won in 4, hints 2, marks 6\n")
+  })
+}
+
+// Splits a screen where its first hint begins.
+fn cut_at_hint(screen: Text) -> (Text, Text) {
+  at = screen.find_bytes("The eldest duck") else screen.size
+  (screen[..at], screen[at..])
+}
+
+test "whatever fails, I see each hint that I pay for, at once or when I resume" with scenarios {
+  set_time_limit(120s)
+  command = "--lessons 1 --seed 3 --par 3 --words seven --save place"
+  with_tool(() => {
+    // The hints are on different rungs, so their words tell them apart.
+    input = typed("/hint word /hint")
+    unbroken = run_command("{command}-unbroken", input: input).stdout
+    hints = unbroken.lines().filter(line => line.starts_with("The eldest duck"))
+    expect hints.size == 2 and hints[0] != hints[1]
+
+    shown = simulate(() => run_command(command, input: input).stdout)
+    resumed = run_command(command, input: "/solve\n").stdout
+    seen = hints.count(hint => shown.contains(hint) or resumed.contains(hint))
+    expect resumed.contains("given up, hints {seen},")
+  })
+}
+
+type Entry = word(pick: u8) | hint | undo | restart | redo | other(pick: u8)
+type Entries = List<Entry> where it.size <= 12
+
+const other_lines: List<Text> = ["", "zzz", "hint", "/moves", "/report", "/quit", "/solve"]
+
+fn Entry.line(self) -> Text {
+  match self {
+    :word(pick) => seven_words.words().list()[Int(pick) % 7]
+    :hint => "/hint"
+    :undo => "/undo"
+    :restart => "/restart"
+    :redo => "/redo"
+    :other(pick) => other_lines[Int(pick) % other_lines.size]
+  }
+}
+
+test "after any play, a resume repeats a hint just if no later line changed the lesson" (
+  seed: u8,
+  entries: Entries,
+) with scenarios {
+  set_time_limit(120s)
+  command = "--lessons 12 --seed {seed} --words seven --save place"
+  with_tool(() => {
+    var screen = run_command(command).stdout, owed = ""
+    for entry in entries {
+      played = run_command(command, input: "{entry.line()}\n").stdout
+      answer = played.strip_prefix(screen) else panic("every resume opens alike")
+      (opening_before, _) = cut_at_hint(screen)
+      screen = run_command(command).stdout
+
+      // Any other change shows in the opening, as another rung or another lesson.
+      (opening, repeated) = cut_at_hint(screen)
+      if opening != opening_before { owed = "" }
+      if entry is :hint { owed = answer }
+      expect repeated == owed
+    }
   })
 }
