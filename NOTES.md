@@ -20,6 +20,7 @@ None.
     ladder.
 12. When `/undo` or `/restart` has just taken rungs back, `/redo` gives me exactly the ladder that I
     had before, flocks and all.
+13. A hint that costs me marks is shown to me, at once or when I resume.
 
 ## Other rules
 ### A puzzle
@@ -71,13 +72,17 @@ None.
 - Nothing is written without `--save`. A new save needs `--lessons`, and is written before the first
   opening.
 - Each change is saved before its answer is printed. If that fails, the run says so and exits with
-  2, without the answer. A line that changes nothing writes nothing.
+  2, without the answer, and the change may or may not have been kept. A line that changes nothing
+  writes nothing.
 - If two runs use one save, the first to change it goes on. The other's next change can't be saved,
   so it says so and exits with 2.
 - What `/redo` could put back is saved too, as rule 9 needs. A save from before `/redo` resumes with
   nothing to put back.
 - `/quit` and the end of input leave a lesson unfinished. Resuming prints its line, any warning and
   its opening, on the top rung. A finished apprenticeship prints only its report.
+- If the last line that changed the open lesson was `/hint`, every resume prints that hint again
+  after the opening, free, whether or not it was seen. A typed `/hint` still costs 2. A save from
+  before this rule has no hint to repeat.
 - On resuming, `--lessons`, `--seed` and `--par` may be left out, and are refused if they differ
   from how it began. A supplied list must be given again, and any list must have the same words.
   Its name, order, case, repeats and skipped entries don't matter.

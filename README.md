@@ -53,11 +53,15 @@ one to both. A win earns 10 marks, less 1 for each rung over par and 2 for each 
 report at the end gives the options that deal the same lessons again.
 
 With `--save`, you can stop in any way, even by killing the program, and resume on the same rung
-with the same hints and marks, and the same rungs for `/redo` to put back. If you supplied a list,
-give the same words again. A save that's cut short, or that doesn't match your options or words, is
-refused and left as it is. If a change can't be saved, or another run has changed the file, the
-program says so and exits with 2. A save's ladders are checked against the rules, but it isn't
-sealed against someone who edits their own marks.
+with the same hints and marks, and the same rungs for `/redo` to put back. If the last line that
+changed the lesson was `/hint`, each resume shows that hint again, free. If you supplied a list,
+give the same words again.
+
+A save that's cut short, or that doesn't match your options or words, is refused and left as it is.
+If a change can't be saved, or another run has changed the file, the program says so and exits
+with 2. After "couldn't save", your last line may or may not have been kept, so resume to see where
+you are. A save's ladders are checked against the rules, but it isn't sealed against someone who
+edits their own marks.
 
 ## What's proved
 These hold for every word list, seed and typed line. They're about what the game works out. The
@@ -88,6 +92,7 @@ of it, is only tested.
   the par that you asked for.
 - **`/hint`** finds a shortest way to both targets from your ladder as it stands. It calls a rung a
   dead end only if no ladder from there could win. Every `/hint` is counted, and none is refunded.
+  The puzzle remembers that you've just had one until your ladder changes, and no longer.
 - **A hint sends you back for par** exactly when following it would finish over par. Par can be made
   from the rung that it names, and from no higher one.
 - **No crash or endless search** can happen while the list is split into words, a word is answered,
@@ -120,7 +125,8 @@ of it, is only tested.
 - That stopping changes nothing. Generated games are resumed before every line and compared with
   unbroken ones. The whole program is simulated with kills, power cuts and failing disks, and with
   two runs on one save.
-- That a save from before `/redo` still resumes, with nothing to put back.
+- That a resume shows your latest hint again, so that you see each one that you pay for.
+- That older saves still resume, with nothing to put back or no hint to show again.
 - Refusing a file that isn't a whole save, other options or other words, and leaving the file as it was.
 
 That model also checks par, hints, dead ends and every word's neighbors on the built-in list.

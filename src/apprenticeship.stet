@@ -104,8 +104,13 @@ pub fn Apprenticeship.open_lesson(edit self) {
   @session = Session.new(Game.new(@deal()))
 }
 
-// What the player has done in the first unfinished lesson. Older saves have no `taken`.
-pub data Attempt { words: List<Text>, hints: Size, taken: List<List<Rung>> = [] }
+// What the player has done in the first unfinished lesson. Older saves lack the last two fields.
+pub data Attempt {
+  words: List<Text>,
+  hints: Size,
+  taken: List<List<Rung>> = [],
+  is_just_hinted: Bool = false,
+}
 
 const blank = Attempt { words: [], hints: 0 }
 
@@ -117,8 +122,13 @@ pub data Forbidden {}
 
 pub fn Apprenticeship.progress(self) -> Progress {
   open = @session else return Progress { finished: @finished, current: blank }
-  words = game.words_of(open.game.rungs)
-  current = Attempt { words, hints: open.hints, taken: open.game.taken }
+  current = Attempt {
+    words: game.words_of(open.game.rungs),
+    hints: open.hints,
+    taken: open.game.taken,
+    is_just_hinted: open.is_just_hinted,
+  }
+
   Progress { finished: @finished, current }
 }
 
@@ -171,7 +181,7 @@ pub fn Apprenticeship.resume(edit self, progress: Progress) {
   current = Game.replay(@deal(), progress.current.words, progress.current.taken)
     else fail Forbidden {}
   if current.is_won() { fail Forbidden {} }
-  @session = Session.new(current, progress.current.hints)
+  @session = Session.new(current, progress.current.hints, progress.current.is_just_hinted)
 }
 
 pub fn Apprenticeship.heading(self) -> Text {

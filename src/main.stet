@@ -88,8 +88,28 @@ fn tell(text: Str, course: Apprenticeship, edit file: SaveFile?) {
   _ = Stdout.flush()
 }
 
+// Shows the open lesson, from where the player left it.
+fn introduce(course: Apprenticeship, edit file: SaveFile?) {
+  proved require course.is_playing()
+  claim if succeeds { SaveFile.keep never failed }
+
+  // A hint that the player may not have seen is told again.
+  claim if succeeds and course.session is some(open) and open.is_just_hinted {
+    any Session.hint_text(_) returned hint { tell(text: hint) called }
+  }
+
+  session = course.session else panic("a lesson is open")
+  warn_if_lowered(session.game.puzzle, course.par())
+  tell("{course.heading()}\n{story.opening(session.game, course.seed())}", course, edit file)
+
+  // A hint is saved before it's printed, so the last run may have stopped without showing it.
+  if session.is_just_hinted { tell(session.hint_text(), course, edit file) }
+}
+
 // Plays the lessons in turn, until they're all finished or the player leaves.
 fn serve(take course: Apprenticeship, take file: SaveFile?) {
+  proved require course.session is none or course.is_playing()
+
   // Each line is answered as it was typed, and each answer is told.
   claim before Apprenticeship.answer(_, line) {
     last io.Reader.read_line returned some(typed) and line == typed
@@ -102,10 +122,10 @@ fn serve(take course: Apprenticeship, take file: SaveFile?) {
 
   var input = io.stdin()
   while not course.is_complete() {
+    invariant course.session is none or course.is_playing()
+
     if course.session is none { course.open_lesson() }
-    session = course.session else panic("a lesson is open")
-    warn_if_lowered(session.game.puzzle, course.par())
-    tell("{course.heading()}\n{story.opening(session.game, course.seed())}", course, edit file)
+    introduce(course, edit file)
 
     while course.is_playing() and input.read_line() is some(line) {
       answer = course.answer(line)

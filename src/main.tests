@@ -380,7 +380,7 @@ test "a killed apprenticeship resumes with all that /redo could put back" with s
 test "a save from before /redo resumes, and isn't written until it changes" with scenarios {
   with_tool(() => {
     _ = run_command("{two_lessons} --save place", input: typed("beat bear"))
-    older = saved_text().replace(`,"taken":[]`, "")
+    older = saved_text().replace(`,"taken":[],"is_just_hinted":false`, "")
     expect older != saved_text()
     write_file("place", older)
 
@@ -532,10 +532,12 @@ test "however two runs overlap, each hint that was given is counted" with scenar
   command = "--lessons 1 --seed 1 --words pair --save place"
   with_tool(() => {
     screens = simulate(only: [], () => {
-      tasks.map_index(2, _ => run_command(command, input: "/hint\n/hint\n").stdout)
+      tasks.map_index(2, _ => run_command(command, input: "zzz\n/hint\n/hint\n").stdout)
     })
 
-    given = screens.sum(screen => screen.count("The eldest duck mutters"))
+    // A hint that comes before the first answer is the other run's, shown again for free.
+    answers = screens.filter_map(screen => screen.cut_text("isn't in the spellbook").1)
+    given = answers.sum(screen => screen.count("The eldest duck mutters"))
     expect given > 0 and run_command(command, input: "/solve\n").stdout.contains("hints {given},")
   })
 }
@@ -591,6 +593,17 @@ test "a hint that was saved but never printed is shown when I resume" with scena
 
     expect after_opening(on_rung(0, "BET", 8)) == "{muttered(4, "BEAT", 16)}\n"
     expect resume("/hint beat bear ear gear /report").contains("won in 4, hints 2, marks 6\n")
+  })
+}
+
+test "an older save that ends on a hint resumes without it, and still counts it" with scenarios {
+  with_tool(() => {
+    _ = run_command("{two_lessons} --save place", input: typed("beat /hint"))
+    older = saved_text().replace(`,"is_just_hinted":true`, "")
+    write_file("place", older)
+
+    expect after_opening(on_rung(1, "BEAT", 16)) == "" and saved_text() == older
+    expect resume("bear ear gear").contains("Lesson 1 earns 8 of 10 marks.")
   })
 }
 

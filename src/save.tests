@@ -4,11 +4,19 @@ const first_sample =
     + `"progress":{"finished":[{"rungs":[{"word":"cat","flock":5},{"word":"cot","flock":9}],`
     + `"target":{"word":"cot","flock":9},"par":1,"hints":1}],"current":{"words":[],"hints":7}}}`
 
-// A save as this version writes it. They have to go on reading this too.
-const sample = first_sample.replace(`"hints":7`, `"hints":7,"taken":[[{"word":"bat","flock":6}]]`)
+// A save from before a resume showed the latest hint. They have to go on reading this too.
+const second_sample =
+  first_sample.replace(`"hints":7`, `"hints":7,"taken":[[{"word":"bat","flock":6}]]`)
+
+// And this, which is a save as this version writes it.
+const sample = second_sample.replace("]]", `]],"is_just_hinted":true`)
 
 test "a save from before /redo has nothing to put back" {
-  expect json.encode(parse(first_sample)) == sample.replace(`[{"word":"bat","flock":6}]`, "")
+  expect parse(first_sample) == parse(second_sample.replace(`[{"word":"bat","flock":6}]`, ""))
+}
+
+test "an older save has no hint to show again" {
+  expect json.encode(parse(second_sample)) == sample.replace("true", "false")
 }
 
 test "a save that lacks any of its bytes is refused" {

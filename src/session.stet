@@ -27,6 +27,7 @@ const no_such_command = "There's no such command. Try /help."
 pub type Session {
   pub readonly game: Game,
   pub readonly hints: Size = 0,
+  pub readonly is_just_hinted: Bool = false,  // the ladder hasn't changed since the last hint
   pub readonly is_over: Bool = false,
   pub readonly is_given_up: Bool = false,
 }
@@ -36,15 +37,24 @@ pub type Session {
   // So /redo can't win.
   claim holds_no_win(@game.puzzle, @game.taken)
 
-pub fn Session.new(take game: Game, hints: Size = 0) -> Session {
+pub fn Session.new(take game: Game, hints: Size = 0, is_just_hinted: Bool = false) -> Session {
   proved require not game.rungs.has(game.puzzle.target()) and holds_no_win(game.puzzle, game.taken)
   claim identical(result.game, game) and result.hints == hints and not result.is_over
+  claim result.is_just_hinted == is_just_hinted
 
-  Session { game, hints }
+  Session { game, hints, is_just_hinted }
 }
 
 // Returns true after a win or /solve, but not after /quit.
 pub fn Session.has_result(self) -> Bool { @game.is_won() or @is_given_up }
+
+// What /hint says about the ladder as it stands. This doesn't count it.
+pub fn Session.hint_text(self) -> Text {
+  proved require not @is_over
+
+  advice = @game.hint()
+  story.hint(advice, @game.retreat_for_par(advice))
+}
 
 fn help(report: Text?) -> Text {
   offered = Command.all.filter(command => command.is_offered(report))
@@ -56,12 +66,13 @@ fn help(report: Text?) -> Text {
 fn Session.run(edit self, command: Command, report: Text?) -> Text {
   proved require not @is_over
 
-  match command {
+  height = @game.height()
+  answer = match command {
     :moves => story.moves(@game)
     :hint => {
       @hints += 1
-      advice = @game.hint()
-      story.hint(advice, @game.retreat_for_par(advice))
+      @is_just_hinted = true
+      @hint_text()
     }
     :undo => if @game.undo() { story.status(@game) } else { "There's no rung to take back." }
     :restart => {
@@ -83,6 +94,9 @@ fn Session.run(edit self, command: Command, report: Text?) -> Text {
       "You tiptoe out and shut the door."
     }
   }
+
+  if @game.height() != height { @is_just_hinted = false }
+  answer
 }
 
 fn Session.say(edit self, word: Str, report: Text?) -> Text {
@@ -94,6 +108,7 @@ fn Session.say(edit self, word: Str, report: Text?) -> Text {
     return story.refusal(@game, reason) + tip
   }
 
+  @is_just_hinted = false
   commotion = story.commotion(@game)
   @is_over = @game.is_won()
   if @is_over { return "{commotion}\n{story.victory(@game, @hints)}" }
@@ -126,6 +141,10 @@ pub fn Session.answer(edit self, line: [u8], report: Text? = none) -> Text {
 
   // Each hint is counted, and none is ever refunded.
   claim @hints == old @hints + if entry == "/hint" { 1 } else { 0 }
+
+  // The latest hint is remembered until the ladder changes, and no longer.
+  claim @is_just_hinted
+    == (entry == "/hint" or (old @is_just_hinted and @game.rungs == earlier.rungs))
 
   // A word adds its rung if the rules allow it, and otherwise changes nothing.
   claim if not entry.is_empty() and not entry.starts_with("/") {
