@@ -26,6 +26,16 @@ const first_lesson_par = 2
 // A random seed is kept short, so that it's easy to pass on to a friend.
 const random_seeds = 1_000_000
 
+// All that has been printed so far is known to have been written out.
+spec fn is_all_shown() -> Bool {
+  after Console.print(_) returned _ { Stdout.flush returned :done }
+}
+
+// The program never plays blind: until then it takes no line, deals no puzzle and saves nothing.
+claim before io.Reader.read_line(_, _) { is_all_shown() }
+claim before puzzle.deal(_, _, _) { is_all_shown() }
+claim before SaveFile.keep(_, _) { is_all_shown() }
+
 fn read_lexicon(file: cli.File?) -> Lexicon {
   named = file else return Lexicon.built_in()
   lexicon = Lexicon.parse(io.read(named.path()))
