@@ -21,6 +21,7 @@ None.
 12. When `/undo` or `/restart` has just taken rungs back, `/redo` gives me exactly the ladder that I
     had before, flocks and all.
 13. A hint that costs me marks is shown to me, at once or when I resume.
+14. Once a run has failed to print, it changes my save no further.
 
 ## Other rules
 ### A puzzle
@@ -53,7 +54,9 @@ None.
   refused as a word, the refusal says how to type the command. A blank line shows where you are.
 - Without lessons, a run is one puzzle, and exits with 0 after a win or `/solve`. Any run exits with
   0 after `/quit` or the end of input, and with 2 for a bad option, input that can't be read, or a
-  list with no two words one edit apart. It exits with 101 if its output can't be written.
+  list with no two words one edit apart.
+- Any run stops at the first opening, answer or report that it can't print, says so on standard
+  error and exits with 101. The line whose answer failed stays saved. A closed pipe ends it quietly.
 
 ### Lessons
 - `--lessons` takes 1 to 12. Lesson 1 has the seed and par given, with par 2 by default. Each later

@@ -42,6 +42,8 @@ the list is nearly every possible spelling.
 If no puzzle of your par turns up, you get a shorter one and a warning. On the built-in list, that
 begins to happen at about par 15.
 
+If the program can't print, as on a full disk, it stops there, says so and exits with 101.
+
 ## An apprenticeship
     tmp/main --lessons 5                        # five puzzles, from par 2 to par 6
     tmp/main --lessons 5 --save tmp/place.json  # the same, saved after every change
@@ -66,6 +68,10 @@ edits their own marks.
 ## What's proved
 These hold for every word list, seed and typed line. They're about what the game works out. The
 words and numbers that it prints to tell you are only tested.
+
+### Any run
+- **It never plays blind.** No line is taken, no puzzle is dealt and nothing is saved until all
+  that was printed has been written out.
 
 ### A puzzle
 Each lesson is a puzzle too. But that a lesson hands every line to its puzzle, and keeps what comes

@@ -47,6 +47,14 @@ fn read_lexicon(file: cli.File?) -> Lexicon {
   lexicon
 }
 
+type LostOutput {}
+
+// Prints the text and a newline, and fails unless they were written out.
+fn show(text: Str) {
+  Console.print(text)
+  if Stdout.flush() is not :done { fail LostOutput {} }
+}
+
 fn play(edit session: Session) {
   // Each answer is printed once, before the next line is answered.
   claim before Session.answer(_, _, _) { Console.print.calls.size == Session.answer.calls.size }
@@ -66,9 +74,7 @@ fn play(edit session: Session) {
   claim if succeeds { session.is_over or last io.Reader.read_line returned none }
 
   var input = io.stdin()
-  while not session.is_over and input.read_line() is some(line) {
-    Console.print("{session.answer(line)}\n")
-  }
+  while not session.is_over and input.read_line() is some(line) { show("{session.answer(line)}\n") }
 }
 
 fn warn_if_lowered(dealt: Puzzle, wanted: Par) {
@@ -80,7 +86,7 @@ fn warn_if_lowered(dealt: Puzzle, wanted: Par) {
 fn play_puzzle(take lexicon: Lexicon, seed: Int, par: Par) {
   game = Game.new(puzzle.deal(lexicon, seed, par))
   warn_if_lowered(game.puzzle, par)
-  Console.print("{story.opening(game, seed)}\n")
+  show("{story.opening(game, seed)}\n")
   var session = Session.new(game)
   play(edit session)
 }
@@ -92,10 +98,7 @@ fn tell(text: Str, course: Apprenticeship, edit file: SaveFile?) {
   }
 
   if edit file is some(open) { open.keep(course) }
-  Console.print("{text}\n")
-
-  // Answers mustn't wait in a pipe's buffer while more lines are saved, or a lesson is dealt.
-  _ = Stdout.flush()
+  show("{text}\n")
 }
 
 // Shows the open lesson, from where the player left it.
@@ -145,7 +148,7 @@ fn serve(take course: Apprenticeship, take file: SaveFile?) {
     if course.session is not none { return }
   }
 
-  Console.print(course.report())
+  show(course.report())
 }
 
 type BadOptions = no_lessons | out_of_range | differ_from(Plan)
@@ -166,6 +169,8 @@ fn Options.agree_with(self, plan: Plan) -> Bool {
 }
 
 fn run(options: Options) {
+  claim if succeeds { is_all_shown() }
+
   lexicon = read_lexicon(options.words)
   if options.lessons is none and options.save is none {
     return play_puzzle(lexicon, options.seed_or_random(), options.par else puzzle_par)
@@ -187,6 +192,7 @@ fn main() -> u8 {
   options = cli.read<Options>("ducks") catch e { return cli.report(e) }
   run(options) catch e {
     reason: LogLine = match e {
+      LostOutput(_) => return io.report(101, "ducks: couldn't write to standard output")
       io.Error(error) => "{error}"
       puzzle.NoLadder(_) => "no two words in the list are one letter apart"
       BadOptions(:no_lessons) => "there's no such save, and a new one needs --lessons"
