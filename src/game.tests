@@ -152,3 +152,30 @@ test "on the built-in list too, hints are shortest and dead ends are real" {
     expect_retreat(game, distances)
   }
 }
+
+// Wanders by always saying the middle move, until there's none.
+fn hint_after_wandering(seed: Int, steps: Int) -> Text {
+  var game = Game.new(puzzle.deal(Lexicon.built_in(), seed, 4))
+  for _ in 0..steps {
+    moves = game.moves()
+    next = moves.get(moves.size / 2) else break
+    game.say(next.word)
+  }
+
+  hint = game.hint()
+  "undo {hint.undo}: {hint.route.map(rung => rung.word).join(" ")}"
+}
+
+// There are usually several shortest ways, and a faster search has to choose the same one.
+test "a seed keeps its hints" {
+  expect [1, 2, 3, 4, 5, 6, 7, 8].map(seed => hint_after_wandering(seed, 5 * seed)) == [
+    "undo 0: axed awed owed awed owed awed owed awed owed awed awe awl ail ails",
+    "undo 0: navy nave navy nay pay ply pay paw aw paw",
+    "undo 0: bust best beet bee beer bear gear",
+    "undo 1: mink link lank dank",
+    "undo 1: lie line lone one on in pin pi pip pup pump",
+    "undo 1: rags rage rags rage rags rage rags rag rage rag rug",
+    "undo 0: soar oar boar boa bob bow tow",
+    "undo 0: rasp rap cap cape caps cap rap trap wrap",
+  ]
+}
