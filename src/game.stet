@@ -1,5 +1,6 @@
 // A player's climb through one puzzle.
 import ./ladder { Rules, Rung }
+import ./link_cache { LinkCache }
 import ./puzzle { Puzzle }
 import ./search
 
@@ -189,10 +190,15 @@ pub fn Game.moves(self) -> List<Rung> {
 // the player.
 pub data Hint { undo: Size, route: List<Rung> }
 
-fn Game.route_from(self, height: Size, max_height: Size? = none) -> List<Rung>? {
-  proved require height < @rungs.size
+fn Game.route_from(
+  self,
+  height: Size,
+  edit cache: LinkCache,
+  max_height: Size? = none,
+) -> List<Rung>? {
+  proved require height < @rungs.size and cache.is_for(@puzzle.rules.lexicon)
 
-  search.shortest_ladder(@puzzle.rules, @rungs[height], @puzzle.target(), max_height)
+  search.shortest_ladder(@puzzle.rules, @rungs[height], @puzzle.target(), edit cache, max_height)
 }
 
 // Takes back as few rungs as it can, and then takes the shortest way.
@@ -213,7 +219,8 @@ pub fn Game.hint(self) -> Hint {
     ladder.is_dead_end(@puzzle.rules, @rungs[height], @puzzle.target())
   }
 
-  if @route_from(@height()) is some(route) { return Hint { undo: 0, route } }
+  var cache = LinkCache(@puzzle.rules.lexicon)
+  if @route_from(@height(), edit cache) is some(route) { return Hint { undo: 0, route } }
 
   // Every rung above a dead end is one too, so bisect for the highest that isn't.
   proof ladder.ladder_counts(@puzzle.rules, @puzzle.solution, 0)
@@ -226,7 +233,7 @@ pub fn Game.hint(self) -> Hint {
     invariant ladder.is_dead_end(@puzzle.rules, @rungs[dead], @puzzle.target())
 
     middle = (live + dead) / 2
-    if @route_from(middle) is some(found) {
+    if @route_from(middle, edit cache) is some(found) {
       live = middle
       route = found
     } else {
@@ -282,7 +289,7 @@ pub fn Game.retreat_for_par(self, advice: Hint) -> Retreat? {
 
   // Once a rung has lost par, so has every rung above it, so bisect for the highest that hasn't.
   proof ladder.ladder_counts(@puzzle.rules, @puzzle.solution, par + 1)
-  var kept: Size = 0, lost = min(hinted, par + 1)
+  var kept: Size = 0, lost = min(hinted, par + 1), cache = LinkCache(@puzzle.rules.lexicon)
   while lost - kept > 1 {
     invariant kept < lost <= min(hinted, par + 1)
 
@@ -290,7 +297,7 @@ pub fn Game.retreat_for_par(self, advice: Hint) -> Retreat? {
     invariant can_make_par(self, kept) and not can_make_par(self, lost)
 
     middle = (kept + lost) / 2
-    if @route_from(middle, max_height: par - middle) is none {
+    if @route_from(middle, edit cache, max_height: par - middle) is none {
       lost = middle
     } else {
       kept = middle

@@ -167,26 +167,31 @@ pub fn Lexicon.find(self, word: Str) -> WordId? {
   @words.find(word)
 }
 
+// These lead to all the words that are one edit from this one, each by the only slip that fits.
+pub spec fn Lexicon.are_links(self, from: Int, links: [Link]) -> Bool {
+  0 <= from < @words.size
+    and (every link in links {
+      link.to < @words.size and slips.is_slip(link.slip, @words[from], @words[link.to])
+    })
+    and (every link in links {
+      every slip: Slip {
+        if slips.is_slip(slip, @words[from], @words[link.to]) { slip == link.slip }
+      }
+    })
+    and every to in 0..@words.size {
+      if slips.is_one_edit(@words[from], @words[to]) {
+        any link in links { link.to == to }
+      }
+    }
+}
+
 // Returns the words that are one slip from this one, in alphabetical order.
 pub fn Lexicon.links(self, from: WordId) -> List<Link> {
   require from < @words.size
   claim never panics
-  claim every link in result {
-    link.to < @words.size and slips.is_slip(link.slip, @words[from], @words[link.to])
-  }
-
-  claim every link in result {
-    every slip: Slip {
-      if slips.is_slip(slip, @words[from], @words[link.to]) { slip == link.slip }
-    }
-  }
 
   // The index misses no word, whatever the list and however its hashes collide.
-  claim every to in 0..@words.size {
-    if slips.is_one_edit(@words[from], @words[to]) {
-      any link in result { link.to == to }
-    }
-  }
+  claim @are_links(from, result)
 
   candidates = @sharing_a_fingerprint(from)
   prove every to in 0..@words.size {

@@ -5,6 +5,7 @@ part proofs/search
 import ./ducks { Flock, Room }
 import ./ladder { Rules, Rung }
 import ./lexicon { WordId }
+import ./link_cache { LinkCache }
 import ./slips { Slip }
 
 // A set of flocks, with a bit for each. A word is then visited once for all of its flocks.
@@ -67,25 +68,35 @@ pub fn Search.new(word: WordId, flock: Flock) -> Search {
 pub fn Search.depth(self) -> Int { @layers.size - 1 }
 
 // Adds a layer, or returns false if there's nowhere new to go.
-pub fn Search.deepen(edit self, rules: Rules) -> Bool {
+pub fn Search.deepen(edit self, rules: Rules, edit cache: LinkCache) -> Bool {
   proved require is_explored(rules, @layers, @layers.size - 1)
   proved require is_traceable(rules, @layers)
+  proved require cache.is_for(rules.lexicon)
   claim never panics
+  claim cache.is_for(rules.lexicon)
   claim is_explored(rules, @layers, old @layers.size) and is_traceable(rules, @layers)
   claim @layers.size == old @layers.size + if result { 1 } else { 0 }
   claim if result { not @layers[@layers.size - 1].is_empty() }
   claim every depth in 0..old @layers.size { identical(@layers[depth], (old @layers)[depth]) }
 
-  layer = next_layer(rules, @layers[@depth()], edit @seen)
+  layer = next_layer(rules, @layers[@depth()], edit @seen, edit cache)
   if layer.is_empty() { return false }
   @layers.push(layer)
   true
 }
 
 // Searches from this word and flock to this depth, or until there's nowhere new to go.
-pub fn Search.up_to(rules: Rules, word: WordId, flock: Flock, depth: Int) -> Search {
+pub fn Search.up_to(
+  rules: Rules,
+  word: WordId,
+  flock: Flock,
+  depth: Int,
+  edit cache: LinkCache,
+) -> Search {
   proved require word < rules.lexicon.words.size
+  proved require cache.is_for(rules.lexicon)
   claim never panics
+  claim cache.is_for(rules.lexicon)
   claim is_traceable(rules, result.layers)
   claim holds_only(result.layers[0], word, flock) and result.depth() <= max(depth, 0)
   claim is_explored(rules, result.layers, result.depth())
@@ -93,15 +104,17 @@ pub fn Search.up_to(rules: Rules, word: WordId, flock: Flock, depth: Int) -> Sea
 
   var search = Search.new(word, flock)
   while search.depth() < depth {
-    if not search.deepen(rules) { break }
+    if not search.deepen(rules, edit cache) { break }
   }
 
   search
 }
 
 // Returns all that's one rung from the last layer and hasn't been seen, and marks it as seen.
-fn next_layer(rules: Rules, last: Layer, edit seen: Layer) -> Layer {
+fn next_layer(rules: Rules, last: Layer, edit seen: Layer, edit cache: LinkCache) -> Layer {
   proved require is_tidy(rules, last)
+  proved require cache.is_for(rules.lexicon)
+  claim cache.is_for(rules.lexicon)
   claim is_tidy(rules, result) and comes_from(rules, last, result)
   claim is_split(seen, old seen, result)
   claim leads_into(rules, last, seen)
@@ -118,15 +131,24 @@ fn next_layer(rules: Rules, last: Layer, edit seen: Layer) -> Layer {
       }
     }
 
-    visit(rules, word, flocks, edit seen, edit layer)
+    visit(rules, word, flocks, edit seen, edit layer, edit cache)
   }
 
   layer
 }
 
 // Takes every slip from this word, with each of these flocks.
-fn visit(rules: Rules, word: WordId, flocks: Flocks, edit seen: Layer, edit layer: Layer) {
+fn visit(
+  rules: Rules,
+  word: WordId,
+  flocks: Flocks,
+  edit seen: Layer,
+  edit layer: Layer,
+  edit cache: LinkCache,
+) {
   proved require word < rules.lexicon.words.size and is_tidy(rules, layer)
+  proved require cache.is_for(rules.lexicon)
+  claim cache.is_for(rules.lexicon)
   claim is_tidy(rules, layer)
   claim every to: WordId, next: Flock {
     holds(seen, to, next)
@@ -137,7 +159,8 @@ fn visit(rules: Rules, word: WordId, flocks: Flocks, edit seen: Layer, edit laye
 
   before = members(flocks)
   after = Slip.all.map(slip => flocks_after(rules.room, slip, before))
-  links = rules.lexicon.links(word)
+  cache.add(rules.lexicon, word)
+  links = cache.links(word)
   prove every slip: Slip { after[Int(slip)] == flocks_after(rules.room, slip, before) }
   prove every link in links {
     every next: Flock {
@@ -255,7 +278,15 @@ pub fn Search.words_to(self, rules: Rules, depth: Int, word: WordId, flock: Floc
   words.reversed()
 }
 
-fn shortest_words(rules: Rules, from: Rung, to: Rung, max_height: Size?) -> List<Text>? {
+fn shortest_words(
+  rules: Rules,
+  from: Rung,
+  to: Rung,
+  max_height: Size?,
+  edit cache: LinkCache,
+) -> List<Text>? {
+  proved require cache.is_for(rules.lexicon)
+  claim cache.is_for(rules.lexicon)
   claim if result is some(words) { ladder.leads(rules, from, words, to) }
   claim if result is some(words) { ladder.takes_at_least(rules, from, to, words.size) }
   claim if result is some(words) and max_height is some(most) { words.size <= most }
@@ -275,7 +306,7 @@ fn shortest_words(rules: Rules, from: Rung, to: Rung, max_height: Size?) -> List
     }
 
     spec earlier = search
-    if not search.deepen(rules) {
+    if not search.deepen(rules, edit cache) {
       proof unreached_is_dead_end(rules, search.layers, from, to)
       return none
     }
@@ -299,17 +330,20 @@ pub fn shortest_ladder(
   rules: Rules,
   from: Rung,
   to: Rung,
+  edit cache: LinkCache,
   max_height: Size? = none,
 ) -> List<Rung>? {
   proved require ladder.is_sound(rules, from)
+  proved require cache.is_for(rules.lexicon)
   claim never panics
   claim terminates
+  claim cache.is_for(rules.lexicon)
   claim if result is some(rungs) { ladder.joins(rules, rungs, from, to) }
   claim if result is some(rungs) { ladder.takes_at_least(rules, from, to, rungs.size - 1) }
   claim if result is some(rungs) and max_height is some(most) { rungs.size - 1 <= most }
   claim if result is none { is_beyond(rules, from, to, max_height) }
 
-  words = try shortest_words(rules, from, to, max_height)
+  words = try shortest_words(rules, from, to, max_height, edit cache)
   rungs = rules.climb(from, words) catch _ { panic("the search only takes allowed steps") }
   if rungs[rungs.size - 1] != to { panic("the search ends at its target") }
   rungs
