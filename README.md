@@ -36,8 +36,8 @@ If following a hint would finish over par, it also says how many rungs to undo t
 The built-in list has about 2,450 everyday words of two to four letters. A supplied list has words
 of any length, separated by spaces or lines, in either case. An entry with anything but the letters
 a to z is skipped. A list of 500,000 entries usually deals in under a second. But a high par, or a
-hint after you've wandered far, may search all of it. That can take 10 to 20 seconds, or minutes if
-the list is nearly every possible spelling.
+hint after you've wandered far, may search all of it. That can take 10 to 20 seconds, or minutes and
+a gigabyte of memory if the list is nearly every possible spelling.
 
 If no puzzle of your par turns up, you get a shorter one and a warning. On the built-in list, that
 begins to happen at about par 15.
@@ -120,7 +120,10 @@ of it, is only tested.
 ## What's only tested
 - All the wording, including the numbers in it. The opening and `/rules` are compared with fixed
   text, and are also read back as a player would read them, for generated rooms and deals.
-- That a seed keeps its puzzle. A dozen deals are pinned, including seed 3 above.
+- That a seed keeps its puzzle and its hints. A dozen deals are pinned, including seed 3 above, and
+  so are some hints.
+- That a hint on a list of 500,000 entries comes within 20 seconds, after some long wanders.
+  slow/every_rung.py times each rung of one, and has to be run by hand.
 - That you get the par that you asked for, and that the obvious ladder fails. On small lists, a slow,
   separate model shows that a deal does both wherever it can. On a larger list, the built-in one
   included, a deal stops looking after a while, and only some seeds are checked.

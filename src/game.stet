@@ -232,7 +232,10 @@ pub fn Game.hint(self) -> Hint {
     // The other end of the range is always a rung that has been shown to be a dead end.
     invariant ladder.is_dead_end(@puzzle.rules, @rungs[dead], @puzzle.target())
 
-    middle = (live + dead) / 2
+    // Most dead ends are only a few rungs deep, and a search from a live rung can be long. So come
+    // down from the top in strides that double, and never below halfway.
+    stride = max(@height() - dead, 1)
+    middle = max(dead - stride, (live + dead) / 2)
     if @route_from(middle, edit cache) is some(found) {
       live = middle
       route = found
