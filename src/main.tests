@@ -258,6 +258,26 @@ test "the report's options deal the same lessons, if the seed was random" with s
   })
 }
 
+test "the report names a list so that a shell can read it back" with scenarios {
+  (name, pasted) = each(
+    ("my words", "'my words'"),
+    ("bob's list", `'bob'\''s list'`),
+    ("-x", "./-x"),
+    ("-a b", "'./-a b'"),
+    ("tmp/mine.txt", "tmp/mine.txt"),
+    ("My_2-b", "My_2-b"),
+    ("a+b", "'a+b'"),
+    ("café", "'café'"),
+  )
+  with_tool(() => {
+    write_file(name, seven_words)
+    options = "--lessons 2 --seed 3 --par 2 --words {pasted}"
+    screen = run_command("--lessons 2 --seed 3 \"--words={name}\"", input: "/report\n").stdout
+    expect screen.ends_with("\n\nApprenticeship: {options}\nTotal: 0 of 0\n\n")
+    expect run_command(options, input: "/report\n").stdout == screen
+  })
+}
+
 // Returns the answers to these lines, which are typed after the entries in seed 3's puzzle.
 fn answers_after(entries: Str, lines: Str) -> List<Text> {
   before = run_command("--seed 3", input: typed(entries)).stdout
