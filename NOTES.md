@@ -70,6 +70,9 @@ None.
 - `/report` exists only in lessons. It gives the options that deal the apprenticeship again, a line
   for each finished lesson, and the total, out of 10 for each of those. It names a supplied list as
   this run was given it, even if the save began under another name.
+- Pasted into a POSIX shell in the same folder, those options deal the same lessons. A name that
+  begins with `-` gets `./` in front. Then it's bare if it has only ASCII letters, digits, `_`, `.`,
+  `/` and `-`. Any other goes in single quotes, byte for byte, with each `'` written as `'\''`.
 
 ### A saved place
 - Nothing is written without `--save`. A new save needs `--lessons`, and is written before the first

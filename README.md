@@ -52,7 +52,7 @@ If the program can't print, as on a full disk, it stops there, says so and exits
 You can have 1 to 12 lessons. The first has the seed and par that you give, and each later one adds
 one to both. A win earns 10 marks, less 1 for each rung over par and 2 for each hint, but at least 1.
 `/solve` earns 0, and goes on to the next lesson. `/undo`, `/restart` and `/redo` are free. The
-report at the end gives the options that deal the same lessons again.
+report at the end gives the options that deal the same lessons again, ready to paste into a shell.
 
 With `--save`, you can stop in any way, even by killing the program, and resume on the same rung
 with the same hints and marks, and the same rungs for `/redo` to put back. If the last line that
@@ -130,7 +130,8 @@ of it, is only tested.
 - That a word is compared only with those that might be its neighbors, which keeps a deal quick.
 - Reading options and files, trimming a typed line and folding its case, and the exit codes.
 - That `/moves`, `/redo`, `/ladder`, `/rules`, `/solve` and `/help` each show the right thing.
-- That lessons open in turn, each with its own warning, and what `/report` shows.
+- That lessons open in turn, each with its own warning, and what `/report` shows. Its options are
+  pasted into a real shell, for lists with all kinds of name.
 - That stopping changes nothing. Generated games are resumed before every line and compared with
   unbroken ones. The whole program is simulated with kills, power cuts and failing disks, and with
   two runs on one save.

@@ -195,9 +195,18 @@ fn report_line(number: Int, lesson: Lesson) -> Text {
   "Lesson {number}: {charms}, par {lesson.par}, {outcome}, {score}"
 }
 
+// Writes a file's name so that a POSIX shell reads it as one word, which isn't taken for an option.
+// shlex.quote leaves more names bare than NOTES.md allows.
+fn shell_word(name: Str) -> Text {
+  path = if name.starts_with("-") { "./{name}" } else { "{name}" }
+  is_plain =
+    path.bytes.all(byte => byte is 'a'..='z' | 'A'..='Z' | '0'..='9' | '_' | '.' | '/' | '-')
+  if is_plain { path } else { "'" + path.replace("'", `'\''`) + "'" }
+}
+
 pub fn Apprenticeship.report(self) -> Text {
   var text = "Apprenticeship: {@plan.options()}"
-  if @list_name is some(name) { text.add(" --words {name}") }
+  if @list_name is some(name) { text.add(" --words {shell_word(name)}") }
   for at, lesson in @finished { text.add("\n{report_line(at + 1, lesson)}") }
 
   "{text}\nTotal: {@total()} of {full_marks * @finished.size}"

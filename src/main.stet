@@ -28,10 +28,10 @@ const random_seeds = 1_000_000
 
 // All that has been printed so far is known to have been written out.
 spec fn is_all_shown() -> Bool {
-  after Console.print(_) returned _ { Stdout.flush returned :done }
+  after Stdout.write(_) returned _ { Stdout.flush returned :done }
 }
 
-// The program never plays blind: until then it takes no line, deals no puzzle and saves nothing.
+// The program never plays blind. It only takes a line, deals or saves once that's true.
 claim before io.Reader.read_line(_, _) { is_all_shown() }
 claim before puzzle.deal(_, _, _) { is_all_shown() }
 claim before SaveFile.keep(_, _) { is_all_shown() }
@@ -49,17 +49,20 @@ fn read_lexicon(file: cli.File?) -> Lexicon {
 
 type LostOutput {}
 
-// Prints the text and a newline, and fails unless they were written out.
+// Prints the text, and fails unless it was written out.
 fn show(text: Str) {
-  Console.print(text)
+  claim before Stdout.write(bytes) { bytes == system.raw_name_bytes(text) }
+
+  // A report may name a list whose name isn't UTF-8, and has to give that name's own bytes.
+  Stdout.write(system.raw_name_bytes(text))
   if Stdout.flush() is not :done { fail LostOutput {} }
 }
 
 fn play(edit session: Session) {
   // Each answer is printed once, before the next line is answered.
-  claim before Session.answer(_, _, _) { Console.print.calls.size == Session.answer.calls.size }
-  claim Console.print.calls.size == Session.answer.calls.size
-  claim before Console.print(text) { last Session.answer returned reply and text == "{reply}\n" }
+  claim before Session.answer(_, _, _) { Stdout.write.calls.size == Session.answer.calls.size }
+  claim Stdout.write.calls.size == Session.answer.calls.size
+  claim before show(text) { last Session.answer returned reply and text == "{reply}\n\n" }
 
   // Each line is answered as it was typed, and none is skipped.
   claim before Session.answer(_, line, _) {
@@ -74,7 +77,9 @@ fn play(edit session: Session) {
   claim if succeeds { session.is_over or last io.Reader.read_line returned none }
 
   var input = io.stdin()
-  while not session.is_over and input.read_line() is some(line) { show("{session.answer(line)}\n") }
+  while not session.is_over and input.read_line() is some(line) {
+    show("{session.answer(line)}\n\n")
+  }
 }
 
 fn warn_if_lowered(dealt: Puzzle, wanted: Par) {
@@ -86,25 +91,26 @@ fn warn_if_lowered(dealt: Puzzle, wanted: Par) {
 fn play_puzzle(take lexicon: Lexicon, seed: Int, par: Par) {
   game = Game.new(puzzle.deal(lexicon, seed, par))
   warn_if_lowered(game.puzzle, par)
-  show("{story.opening(game, seed)}\n")
+  show("{story.opening(game, seed)}\n\n")
   var session = Session.new(game)
   play(edit session)
 }
 
 // Saves any change, and only then prints the text.
 fn tell(text: Str, course: Apprenticeship, edit file: SaveFile?) {
-  claim before Console.print(_) {
+  claim before Stdout.write(_) {
     old file is none or (last SaveFile.keep(_, kept) returned _ and identical(kept, course))
   }
 
   if edit file is some(open) { open.keep(course) }
-  show("{text}\n")
+  show("{text}\n\n")
 }
 
 // Shows the open lesson, from where the player left it.
 fn introduce(course: Apprenticeship, edit file: SaveFile?) {
   proved require course.is_playing()
   claim if succeeds { SaveFile.keep never failed }
+  claim if succeeds { is_all_shown() }
 
   // A hint that the player may not have seen is told again.
   claim if succeeds and course.session is some(open) and open.is_just_hinted {
@@ -119,19 +125,31 @@ fn introduce(course: Apprenticeship, edit file: SaveFile?) {
   if session.is_just_hinted { tell(session.hint_text(), course, edit file) }
 }
 
-// Plays the lessons in turn, until they're all finished or the player leaves.
-fn serve(take course: Apprenticeship, take file: SaveFile?) {
-  proved require course.session is none or course.is_playing()
-
+// Answers lines until the lesson ends or the player leaves.
+fn play_lesson(edit course: Apprenticeship, edit input: io.Reader, edit file: SaveFile?) {
   // Each line is answered as it was typed, and each answer is told.
   claim before Apprenticeship.answer(_, line) {
     last io.Reader.read_line returned some(typed) and line == typed
   }
 
   claim after Apprenticeship.answer(_, _) returned reply { tell(text: reply) called }
-
-  // Nothing goes on after a save has failed.
   claim if succeeds { SaveFile.keep never failed }
+  claim if succeeds { is_all_shown() }
+
+  while course.is_playing() and input.read_line() is some(line) {
+    answer = course.answer(line)
+    tell(answer, course, edit file)
+  }
+}
+
+// Plays the lessons in turn, until they're all finished or the player leaves.
+fn serve(take course: Apprenticeship, take file: SaveFile?) {
+  proved require course.session is none or course.is_playing()
+  claim never uses Apprenticeship.answer except [play_lesson]
+
+  // Nothing goes on after a save or a print has failed.
+  claim if succeeds { SaveFile.keep never failed }
+  claim if succeeds { is_all_shown() }
 
   var input = io.stdin()
   while not course.is_complete() {
@@ -139,16 +157,11 @@ fn serve(take course: Apprenticeship, take file: SaveFile?) {
 
     if course.session is none { course.open_lesson() }
     introduce(course, edit file)
-
-    while course.is_playing() and input.read_line() is some(line) {
-      answer = course.answer(line)
-      tell(answer, course, edit file)
-    }
-
+    play_lesson(edit course, edit input, edit file)
     if course.session is not none { return }
   }
 
-  show(course.report())
+  show("{course.report()}\n")
 }
 
 type BadOptions = no_lessons | out_of_range | differ_from(Plan)
@@ -170,6 +183,8 @@ fn Options.agree_with(self, plan: Plan) -> Bool {
 
 fn run(options: Options) {
   claim if succeeds { is_all_shown() }
+  claim never uses Console except [show]
+  claim never uses Stdout except [show]
 
   lexicon = read_lexicon(options.words)
   if options.lessons is none and options.save is none {
