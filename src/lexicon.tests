@@ -14,6 +14,11 @@ test "entries with anything but a to z are counted and skipped" {
   expect lexicon.skipped == 4
 }
 
+test "only ASCII white space separates a list's entries" {
+  lexicon = Lexicon.parse("duck goose\u{a0} cat\u{3000}cot")
+  expect lexicon.words == ["duck"] and lexicon.skipped == 2
+}
+
 test "any bytes make a list of plain words" (contents: List<u8>) {
   for word in Lexicon.parse(contents).words {
     expect not word.is_empty() and word.bytes.all(letter => letter is 'a'..='z')

@@ -294,6 +294,15 @@ fn on_rung(height: Int, word: Str, flock: Int) -> Text {
 
 const no_redo = "There's no rung to put back."
 
+test "a pasted word or command may have a no-break or wide space beside it" with scenarios {
+  with_tool(() => {
+    answers = answers_after("", "beat\u{a0}\n\u{3000}/undo\n\u{a0}\nbe\u{a0}at\n")
+    expect answers[0].ends_with(on_rung(1, "BEAT", 16))
+    expect answers[1..]
+      == [on_rung(0, "BET", 8), on_rung(0, "BET", 8), "That word isn't in the spellbook."]
+  })
+}
+
 test "each /redo puts back one undone rung, and shows only where I am" with scenarios {
   with_tool(() => {
     expect answers_after("beat bear gear /undo /undo", typed("/redo /redo /redo"))

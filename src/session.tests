@@ -17,6 +17,17 @@ test "a rung is announced with its effect, and the room is drawn" {
     """
 }
 
+// Every character with Unicode's White_Space property.
+const white_space = "\t\n\u{b}\u{c}\r \u{85}\u{a0}\u{1680}\u{2000}\u{2001}\u{2002}\u{2003}\u{2004}"
+  + "\u{2005}\u{2006}\u{2007}\u{2008}\u{2009}\u{200a}\u{2028}\u{2029}\u{202f}\u{205f}\u{3000}"
+
+test "any white space at either end of a line counts as a plain space does" {
+  entry = each("bat", "/HINT", "undo", "")
+  for space in white_space.chars {
+    expect after(["{space} {space}{entry}{space} {space}"]) == after([entry])
+  }
+}
+
 test "the same slip twice running doesn't repeat its joke" {
   expect after(["bat"]).lines()[0] != after(["bat", "hat"]).lines()[0]
 }
