@@ -50,6 +50,8 @@ None.
 - An accepted word forgets all that could have been put back, even if it's the word that was taken
   back. No other line does. Each puzzle begins with nothing to put back, and then `/redo` says so
   and changes nothing.
+- Any Unicode white space at either end of a typed line is ignored. In a word list, only ASCII white
+  space separates entries.
 - Commands begin with a slash, so `hint`, `undo` and `redo` can be rungs. If a command's name is
   refused as a word, the refusal says how to type the command. A blank line shows where you are.
 - Without lessons, a run is one puzzle, and exits with 0 after a win or `/solve`. Any run exits with

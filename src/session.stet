@@ -118,7 +118,7 @@ fn Session.say(edit self, word: Str, report: Text?) -> Text {
   "{commotion}{fizzle}\n{story.status(@game)}"
 }
 
-pub fn normalized(line: [u8]) -> Text { line.utf8_lossy().trim().lower_ascii() }
+pub fn normalized(line: [u8]) -> Text { unicode.trim(line.utf8_lossy()).lower_ascii() }
 
 // `report` is the answer to /report, or none if this puzzle isn't a lesson.
 pub fn Session.answer(edit self, line: [u8], report: Text? = none) -> Text {
