@@ -17,7 +17,7 @@ pub type Lexicon {
   claim every word in @words { not word.is_empty() }
   claim every (_, id) in @index { id < @words.size }
   claim every j in 0..@words.size {
-    every i in 0..j { @words[i] != @words[j] }
+    every i in 0..j { @words[i] < @words[j] }
   }
   claim every j in 0..@index.size {
     every i in 0..j { @index[i].0 <= @index[j].0 }
@@ -164,7 +164,8 @@ pub fn Lexicon.find(self, word: Str) -> WordId? {
   claim (result is not none) == @words.has(word)
   claim if result is some(id) { id < @words.size and @words[id] == word }
 
-  @words.find(word)
+  at = @words.partition_point(listed => listed < word)
+  if at < @words.size and @words[at] == word { at } else { none }
 }
 
 // These lead to all the words that are one edit from this one, each by the only slip that fits.
