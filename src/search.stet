@@ -122,7 +122,10 @@ fn next_layer(rules: Rules, last: Layer, edit seen: Layer, edit cache: LinkCache
   var layer = Layer()
   for word, flocks in last {
     invariant is_tidy(rules, layer) and comes_from(rules, last, layer)
+
+    // The new layer is just what has been seen since the loop began.
     invariant is_split(seen, old seen, layer)
+
     invariant every from: WordId, before: Flock, to: WordId, after: Flock {
       if holds(last, from, before)
           and not _rest.has(from)
