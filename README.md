@@ -40,7 +40,7 @@ hint after you've wandered far, may search all of it. That can take 10 to 20 sec
 a gigabyte of memory if the list is nearly every possible spelling.
 
 If no puzzle of your par turns up, you get a shorter one and a warning. On the built-in list, that
-begins to happen at about par 15.
+can happen at par 13, but is rare below 15.
 
 If the program can't print, as on a full disk, it stops there, says so and exits with 101.
 
@@ -71,7 +71,8 @@ words and numbers that it prints to tell you are only tested.
 
 ### Any run
 - **It never plays blind.** No line is taken, no puzzle is dealt and nothing is saved until all
-  that was printed has been written out.
+  that was printed to standard output has been written out. The message and the exit code when
+  that fails are only tested.
 
 ### A puzzle
 Each lesson is a puzzle too. But that a lesson hands every line to its puzzle, and keeps what comes
