@@ -92,6 +92,15 @@ test "a win, /solve and /quit each end the run while the input is still open" wi
   })
 }
 
+test "a line needn't be UTF-8, and the last needn't end with a newline" with scenarios {
+  with_tool(() => {
+    result = run_command("--seed 3", input: concat(["be", [0xff], "at\nbeat"]))
+    expect result.exit_code == 0
+    expect result.stdout.contains("\n\nThat word isn't in the spellbook.\n\n")
+    expect result.stdout.ends_with("{on_rung(1, "BEAT", 16)}\n\n")
+  })
+}
+
 test "the seed that's printed deals the same puzzle again" with scenarios {
   with_tool(() => {
     first = run_command("").stdout
@@ -200,6 +209,39 @@ test "each lesson gives its own warning, and is marked against the par that it g
       == run_command("--seed 1 --par 2 --words pair").stderr
         + run_command("--seed 2 --par 3 --words pair").stderr
     expect result.stderr.starts_with("ducks: found no puzzle with par 2, so this one has par 1\n")
+  })
+}
+
+test "on the built-in list, only a late lesson has its par lowered" with scenarios {
+  set_time_limit(120s)
+  with_tool(() => {
+    result = run_command("--lessons 12 --seed 316", input: "/solve\n".repeat(12))
+    expect result.stderr == "ducks: found no puzzle with par 13, so this one has par 12\n"
+    expect result.stdout.ends_with(
+      "Lesson 12: FLY to MESH, par 12, given up, hints 0, marks 0\nTotal: 0 of 120\n"
+    )
+  })
+}
+
+test "the seeds of lessons count up through zero" with scenarios {
+  with_tool(() => {
+    screen = run_command("--lessons 2 --seed -1", input: typed("/solve /solve")).stdout
+    expect screen.lines().filter(line => line.starts_with("ONE LETTER"))
+      == ["ONE LETTER, MORE DUCKS (seed -1)", "ONE LETTER, MORE DUCKS (seed 0)"]
+    expect screen.ends_with("""
+      Apprenticeship: --lessons 2 --seed -1 --par 2
+      Lesson 1: SAID to PAID, par 2, given up, hints 0, marks 0
+      Lesson 2: WAVY to WAD, par 3, given up, hints 0, marks 0
+      Total: 0 of 20\n
+      """)
+  })
+}
+
+test "a bare slash, or a command with more after it, is no command and is free" with scenarios {
+  with_tool(() => {
+    screen = run_command("--lessons 1 --seed 3", input: "/\n/hint now\n/solve\n").stdout
+    expect screen.contains("There's no such command. Try /help.\n\n".repeat(2))
+    expect screen.contains("\nLesson 1: BET to BEST, par 2, given up, hints 0, marks 0\n")
   })
 }
 
@@ -477,6 +519,17 @@ test "a supplied list has to be given again, in any order and case and by any na
   })
 }
 
+test "a copy of the built-in list may be given for one resume, and then left out" with scenarios {
+  with_tool(() => {
+    _ = run_command("{two_lessons} --save place", input: "beat\n")
+    write_file("all", Lexicon.built_in().words.join("\n"))
+    expect run_command("--save place --words all", input: typed("/report bear")).stdout
+      .contains("\n\nApprenticeship: {two_lessons} --words all\n")
+    expect resume("/report")
+      .ends_with("{on_rung(2, "BEAR", 12)}\n\nApprenticeship: {two_lessons}\nTotal: 0 of 0\n\n")
+  })
+}
+
 test "a random seed is kept in the save" with scenarios {
   with_tool(() => {
     first = run_command("--lessons 2 --save place", input: "/report\n").stdout
@@ -491,6 +544,16 @@ test "a new save isn't made unless its lessons can begin" with scenarios {
     expect run_command("{two_lessons} --save lost/place") == CommandResult {
       exit_code: 2,
       stderr: "ducks: couldn't save: \"lost/place\": no such file or folder\n",
+    }
+  })
+}
+
+test "a new save is written after any warning, and before the opening" with scenarios {
+  with_tool(() => {
+    expect run_command("--lessons 1 --seed 1 --words pair --save lost/place") == CommandResult {
+      exit_code: 2,
+      stderr: "ducks: found no puzzle with par 2, so this one has par 1\n"
+        + "ducks: couldn't save: \"lost/place\": no such file or folder\n",
     }
   })
 }
@@ -556,6 +619,27 @@ test "of two runs on one save, the second to change it stops, and erases nothing
   })
 }
 
+test "a run goes on if another has changed the save, and then changed it back" with scenarios {
+  with_tool(() => {
+    first = start_command("{two_lessons} --save place")
+    first.type_text("beat\n")
+    expect becomes_true(1s, () => first.stdout().contains("Rung 1"))
+    second = start_command("{two_lessons} --save place")
+    expect becomes_true(1s, () => second.stdout().contains("Rung 1"))
+
+    first.type_text(typed("/undo /redo"))
+    expect becomes_true(1s, () => first.stdout().count("Rung 1") == 2)
+    second.type_text("beet\n")
+    expect becomes_true(1s, () => second.stdout().contains(on_rung(2, "BEET", 19)))
+
+    shown = first.stdout()
+    first.type_text("bear\n")
+    expect first.wait_for_exit(1s) == 2 and first.stdout() == shown
+    expect first.stderr() == "ducks: couldn't save, because the file was changed during this run\n"
+    expect after_opening(on_rung(2, "BEET", 19)) == ""
+  })
+}
+
 test "however two runs overlap, each hint that was given is counted" with scenarios {
   set_time_limit(120s)
   command = "--lessons 1 --seed 1 --words pair --save place"
@@ -593,6 +677,13 @@ test "every resume shows my latest hint again, free, until the lesson changes" w
 
     expect resume("bear ear gear").contains("Lesson 1 earns 8 of 10 marks.")
     expect after_opening("Rung 0: YUCK with 8 ducks. You need BAND with 18 ducks.") == ""
+  })
+}
+
+test "a line that leaves my ladder as it was leaves my hint to be shown again" with scenarios {
+  with_tool(() => {
+    _ = run_command("{two_lessons} --save place", input: typed("/hint /undo /restart /redo bet"))
+    expect after_opening(on_rung(0, "BET", 8)) == "{muttered(4, "BEAT", 16)}\n"
   })
 }
 

@@ -20,6 +20,14 @@ status=0
 "$PROGRAM" --seed 1 < . > out 2> err || status=$?
 [ "$status" = 2 ] && grep -q '^ducks: ' err || { echo "unreadable input gave $status:"; cat err; exit 1; }
 
+# Lessons get as far as their opening and their save.
+status=0
+"$PROGRAM" --lessons 2 --seed 3 --par 4 --save unread < . > out 2> err || status=$?
+[ "$status" = 2 ] && grep -q '^ducks: ' err || { echo "unreadable input gave $status:"; cat err; exit 1; }
+grep -q '^Lesson 1 of 2' out
+grep -q '^Rung 0: BET with 8 ducks' out
+[ -s unread ]
+
 for seed in 1 2 3; do wins_at_par 4 --seed "$seed"; done
 wins_at_par 12 --seed 4
 
