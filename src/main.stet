@@ -4,10 +4,10 @@ import system
 import ./apprenticeship { Apprenticeship, LessonCount, Plan }
 import ./game { Game }
 import ./lexicon { Lexicon }
-import ./puzzle { Par, Puzzle }
+import ./mode { Mode }
+import ./puzzle { Par }
 import ./save { SaveFile, WordList }
 import ./session { Session }
-import ./story
 
 // A word ladder in which every slip of the tongue changes the number of ducks in the room.
 data Options {
@@ -58,110 +58,87 @@ fn show(text: Str) {
   if Stdout.flush() is not :done { fail LostOutput {} }
 }
 
-fn play(edit session: Session) {
-  // Each answer is printed once, before the next line is answered.
-  claim before Session.answer(_, _, _) { Stdout.write.calls.size == Session.answer.calls.size }
-  claim Stdout.write.calls.size == Session.answer.calls.size
-  claim before show(text) { last Session.answer returned reply and text == "{reply}\n\n" }
+// Prints the text, and then a blank line.
+fn tell(text: Str) {
+  claim before show(shown) { shown == "{text}\n\n" }
 
+  show("{text}\n\n")
+}
+
+// Shows the open puzzle, from where the player left it.
+fn introduce(edit mode: Mode) {
+  proved require mode.is_playing()
+  claim if succeeds { SaveFile.keep never failed and is_all_shown() }
+  claim before Stdout.write(_) { Mode.save returned _ }
+
+  // A hint that the player may not have seen is told again.
+  claim if succeeds and mode.session().is_just_hinted {
+    any Session.hint_text(_) returned hint { tell(hint) called }
+  }
+
+  par = mode.session().game.puzzle.par()
+  if par < mode.wanted_par() {
+    io.print_error("ducks: found no puzzle with par {mode.wanted_par()}, so this one has par {par}")
+  }
+
+  mode.save()  // This is what creates a new save.
+  tell(mode.opening())
+
+  // A hint is saved before it's printed, so the last run may have stopped without showing it.
+  if mode.session().is_just_hinted { tell(mode.session().hint_text()) }
+}
+
+// Answers lines until the open puzzle ends or the player leaves.
+fn answer_lines(edit mode: Mode, edit input: io.Reader) {
   // Each line is answered as it was typed, and none is skipped.
-  claim before Session.answer(_, line, _) {
+  claim before Mode.answer(_, line) {
     last io.Reader.read_line returned some(typed) and line == typed
   }
 
   claim before io.Reader.read_line(_, _) {
-    io.Reader.read_line.calls.size == Session.answer.calls.size
+    io.Reader.read_line.calls.size == Mode.answer.calls.size
   }
 
-  // Play stops only when the session is over, or the input is.
-  claim if succeeds { session.is_over or last io.Reader.read_line returned none }
+  // Each answer is printed once, before the next line is answered.
+  claim before tell(text) { last Mode.answer returned reply and text == reply }
+  claim before Mode.answer(_, _) { Stdout.write.calls.size == Mode.answer.calls.size }
+  claim if Mode.save never failed { Stdout.write.calls.size == Mode.answer.calls.size }
+  claim never uses Stdout except [tell]
 
-  var input = io.stdin()
-  while not session.is_over and input.read_line() is some(line) {
-    show("{session.answer(line)}\n\n")
-  }
-}
-
-fn warn_if_lowered(dealt: Puzzle, wanted: Par) {
-  if dealt.par() < wanted {
-    io.print_error("ducks: found no puzzle with par {wanted}, so this one has par {dealt.par()}")
-  }
-}
-
-fn play_puzzle(take lexicon: Lexicon, seed: Int, par: Par) {
-  game = Game.new(puzzle.deal(lexicon, seed, par))
-  warn_if_lowered(game.puzzle, par)
-  show("{story.opening(game, seed)}\n\n")
-  var session = Session.new(game)
-  play(edit session)
-}
-
-// Saves any change, and only then prints the text.
-fn tell(text: Str, course: Apprenticeship, edit file: SaveFile?) {
+  // What a line changed is saved before its answer is printed.
   claim before Stdout.write(_) {
-    old file is none or (last SaveFile.keep(_, kept) returned _ and identical(kept, course))
+    after Mode.answer(_, _) returned _ { Mode.save returned _ }
   }
 
-  if edit file is some(open) { open.keep(course) }
-  show("{text}\n\n")
-}
+  claim if succeeds { SaveFile.keep never failed and is_all_shown() }
 
-// Shows the open lesson, from where the player left it.
-fn introduce(course: Apprenticeship, edit file: SaveFile?) {
-  proved require course.is_playing()
-  claim if succeeds { SaveFile.keep never failed }
-  claim if succeeds { is_all_shown() }
-
-  // A hint that the player may not have seen is told again.
-  claim if succeeds and course.session is some(open) and open.is_just_hinted {
-    any Session.hint_text(_) returned hint { tell(text: hint) called }
+  // Play stops only when the puzzle is over, or the input is.
+  claim if succeeds {
+    not mode.is_playing() or last io.Reader.read_line returned none
   }
 
-  session = course.session else panic("a lesson is open")
-  warn_if_lowered(session.game.puzzle, course.par())
-  tell("{course.heading()}\n{story.opening(session.game, course.seed())}", course, edit file)
-
-  // A hint is saved before it's printed, so the last run may have stopped without showing it.
-  if session.is_just_hinted { tell(session.hint_text(), course, edit file) }
-}
-
-// Answers lines until the lesson ends or the player leaves.
-fn play_lesson(edit course: Apprenticeship, edit input: io.Reader, edit file: SaveFile?) {
-  // Each line is answered as it was typed, and each answer is told.
-  claim before Apprenticeship.answer(_, line) {
-    last io.Reader.read_line returned some(typed) and line == typed
-  }
-
-  claim after Apprenticeship.answer(_, _) returned reply { tell(text: reply) called }
-  claim if succeeds { SaveFile.keep never failed }
-  claim if succeeds { is_all_shown() }
-
-  while course.is_playing() and input.read_line() is some(line) {
-    answer = course.answer(line)
-    tell(answer, course, edit file)
+  while mode.is_playing() and input.read_line() is some(line) {
+    answer = mode.answer(line)
+    mode.save()
+    tell(answer)
   }
 }
 
-// Plays the lessons in turn, until they're all finished or the player leaves.
-fn serve(take course: Apprenticeship, take file: SaveFile?) {
-  proved require course.session is none or course.is_playing()
-  claim never uses Apprenticeship.answer except [play_lesson]
+// Plays the puzzles in turn, until they're all finished or the player leaves.
+fn play(take mode: Mode) {
+  claim never uses Mode.answer except [answer_lines]
 
   // Nothing goes on after a save or a print has failed.
-  claim if succeeds { SaveFile.keep never failed }
-  claim if succeeds { is_all_shown() }
+  claim if succeeds { SaveFile.keep never failed and is_all_shown() }
 
   var input = io.stdin()
-  while not course.is_complete() {
-    invariant course.session is none or course.is_playing()
-
-    if course.session is none { course.open_lesson() }
-    introduce(course, edit file)
-    play_lesson(edit course, edit input, edit file)
-    if course.session is not none { return }
+  while mode.is_playing() {
+    introduce(edit mode)
+    answer_lines(edit mode, edit input)
+    if not mode.open_next() { break }
   }
 
-  show("{course.report()}\n")
+  if mode.final_report() is some(report) { show("{report}\n") }
 }
 
 type BadOptions = no_lessons | out_of_range | differ_from(Plan)
@@ -188,19 +165,24 @@ fn run(options: Options) {
 
   lexicon = read_lexicon(options.words)
   if options.lessons is none and options.save is none {
-    return play_puzzle(lexicon, options.seed_or_random(), options.par else puzzle_par)
+    seed = options.seed_or_random()
+    par = options.par else puzzle_par
+    return play(:single(Session.new(Game.new(puzzle.deal(lexicon, seed, par))), seed, par))
   }
 
   list_name = options.words?.text()
   file =
     options.save.map(named => SaveFile.open(named.path(), WordList(lexicon, list_name is not none)))
-  saved =
-    file?.saved else return serve(Apprenticeship.new(options.new_plan(), lexicon, list_name), file)
+  saved = file?.saved else {
+    var fresh = Apprenticeship.new(options.new_plan(), lexicon, list_name)
+    fresh.open_lesson()
+    return play(:lessons(fresh, file))
+  }
 
   if not options.agree_with(saved.plan) { fail BadOptions.differ_from(saved.plan) }
   var course = Apprenticeship.new(saved.plan, lexicon, list_name)
   course.resume(saved.progress)
-  serve(course, file)
+  play(:lessons(course, file))
 }
 
 fn main() -> u8 {

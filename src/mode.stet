@@ -1,0 +1,87 @@
+// The two ways to play, in one shape, so that main needs only one loop.
+import ./apprenticeship { Apprenticeship }
+import ./puzzle { Par }
+import ./save { SaveFile }
+import ./session { Session }
+import ./story
+
+pub type Mode = single(Session, seed: Int, wanted_par: Par) | lessons(Apprenticeship, SaveFile?)
+
+// Returns true if a puzzle is open, and the player hasn't left it.
+pub fn Mode.is_playing(self) -> Bool {
+  match self {
+    :single(open, _, _) => not open.is_over
+    :lessons(course, _) => course.is_playing()
+  }
+}
+
+pub fn Mode.session(self) -> read Session {
+  proved require @is_playing()
+
+  match self {
+    :single(open, _, _) => open
+    :lessons(course, _) => course.session else panic("a lesson is open")
+  }
+}
+
+// The par that was asked of the open puzzle, which may have been dealt a lower one.
+pub fn Mode.wanted_par(self) -> Par {
+  proved require @is_playing()
+
+  match self {
+    :single(_, _, par) => par
+    :lessons(course, _) => course.par()
+  }
+}
+
+pub fn Mode.opening(self) -> Text {
+  proved require @is_playing()
+
+  match self {
+    :single(open, seed, _) => story.opening(open.game, seed)
+    :lessons(course, _) => "{course.heading()}\n{story.opening(@session().game, course.seed())}"
+  }
+}
+
+pub fn Mode.answer(edit self, line: [u8]) -> Text {
+  proved require @is_playing()
+
+  // The line is handed on once, as it is, and its answer is handed back as it is.
+  claim before Session.answer(_, handed, _) { handed == line }
+  claim before Apprenticeship.answer(_, handed) { handed == line }
+  claim Session.answer.calls.size == 1
+  claim if self is :single(_, _, _) {
+    last Session.answer returned reply and result == reply
+  } else {
+    last Apprenticeship.answer returned reply and result == reply
+  }
+
+  match edit self {
+    :single(open, _, _) => open.answer(line)
+    :lessons(course, _) => course.answer(line)
+  }
+}
+
+// Writes the player's place to the save, if this run has one and it lacks anything.
+pub fn Mode.save(edit self) {
+  claim if succeeds and self is :lessons(course, some(_)) {
+    last SaveFile.keep(_, kept) returned _ and identical(kept, course)
+  }
+
+  if edit self is :lessons(course, some(file)) { file.keep(course) }
+}
+
+// Deals the next lesson, and returns true, if one has just ended and it wasn't the last.
+pub fn Mode.open_next(edit self) -> Bool {
+  if edit self is :lessons(course, _) and course.session is none and not course.is_complete() {
+    course.open_lesson()
+    return true
+  }
+
+  false
+}
+
+// Returns none unless an apprenticeship is complete.
+pub fn Mode.final_report(self) -> Text? {
+  if self is :lessons(course, _) and course.is_complete() { course.report() } else { none }
+}
