@@ -1,30 +1,13 @@
 import cli
 import io
 import system
-import ./apprenticeship { Apprenticeship, LessonCount, Plan }
-import ./game { Game }
+import ./apprenticeship
 import ./lexicon { Lexicon }
 import ./mode { Mode }
-import ./puzzle { Par }
-import ./save { SaveFile, WordList }
+import ./options { BadOptions, Options }
+import ./puzzle
+import ./save { SaveFile }
 import ./session { Session }
-
-// A word ladder in which every slip of the tongue changes the number of ducks in the room.
-data Options {
-  seed: Int?,  // which puzzle to deal; a random one if it's left out
-  par: Par?,  // how many rungs the shortest ladder should have (4 by default, or 2 in lesson 1)
-  words: cli.File?,  // a word list to use in place of the built-in one
-  lessons: LessonCount?,  // play this many puzzles for marks, each a rung longer than the last
-  save: cli.File?,  // keep the lessons in this file, or resume them from it
-}
-
-Options is cli.Cli { words as "--words FILE", save as "--save FILE" }
-
-const puzzle_par = 4
-const first_lesson_par = 2
-
-// A random seed is kept short, so that it's easy to pass on to a friend.
-const random_seeds = 1_000_000
 
 // All that has been printed so far is known to have been written out.
 spec fn is_all_shown() -> Bool {
@@ -141,48 +124,12 @@ fn play(take mode: Mode) {
   if mode.final_report() is some(report) { show("{report}\n") }
 }
 
-type BadOptions = no_lessons | out_of_range | differ_from(Plan)
-
-fn Options.seed_or_random(self) -> Int { @seed else Random.below(random_seeds) }
-
-fn Options.new_plan(self) -> Plan {
-  lessons = @lessons else fail BadOptions.no_lessons
-  Plan.checked(lessons, @seed_or_random(), @par else first_lesson_par)
-    else fail BadOptions.out_of_range
-}
-
-// An option that's left out agrees with any plan.
-fn Options.agree_with(self, plan: Plan) -> Bool {
-  (@lessons is none or @lessons == plan.lessons)
-    and (@seed is none or @seed == plan.seed)
-    and (@par is none or @par == plan.par)
-}
-
 fn run(options: Options) {
   claim if succeeds { is_all_shown() }
   claim never uses Console except [show]
   claim never uses Stdout except [show]
 
-  lexicon = read_lexicon(options.words)
-  if options.lessons is none and options.save is none {
-    seed = options.seed_or_random()
-    par = options.par else puzzle_par
-    return play(:single(Session.new(Game.new(puzzle.deal(lexicon, seed, par))), seed, par))
-  }
-
-  list_name = options.words?.text()
-  file =
-    options.save.map(named => SaveFile.open(named.path(), WordList(lexicon, list_name is not none)))
-  saved = file?.saved else {
-    var fresh = Apprenticeship.new(options.new_plan(), lexicon, list_name)
-    fresh.open_lesson()
-    return play(:lessons(fresh, file))
-  }
-
-  if not options.agree_with(saved.plan) { fail BadOptions.differ_from(saved.plan) }
-  var course = Apprenticeship.new(saved.plan, lexicon, list_name)
-  course.resume(saved.progress)
-  play(:lessons(course, file))
+  play(options.mode(read_lexicon(options.words)))
 }
 
 fn main() -> u8 {
