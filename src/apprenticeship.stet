@@ -38,7 +38,9 @@ pub type Apprenticeship {
   pub readonly session: Session? = none,  // none until a lesson is opened, and once it has ended
 }
   claim @finished.size <= @plan.lessons
-  claim if @session is some(open) { @finished.size < @plan.lessons and not open.has_result() }
+  claim if @session is some(open) {
+    @finished.size < @plan.lessons and open.stage is :playing | :quit
+  }
   claim every at, lesson in @finished { is_lawful(@plan, @lexicon, at, lesson) }
   claim if @session is some(open) { is_dealt(@plan, @lexicon, @finished.size, open.game.puzzle) }
 
@@ -63,7 +65,7 @@ pub fn Apprenticeship.new(plan: Plan, take lexicon: Lexicon, list_name: Str?) ->
 pub fn Apprenticeship.is_complete(self) -> Bool { @finished.size == @plan.lessons }
 
 // Returns true if a lesson is open, and the player hasn't quit.
-pub fn Apprenticeship.is_playing(self) -> Bool { @session is some(open) and not open.is_over }
+pub fn Apprenticeship.is_playing(self) -> Bool { @session is some(open) and open.stage is :playing }
 
 // The seed and the par that the first unfinished lesson is dealt with.
 pub fn Apprenticeship.seed(self) -> Int {
@@ -244,7 +246,7 @@ pub fn Apprenticeship.answer(edit self, line: [u8]) -> Text {
   report = @report()
   edit open = @session else panic("a lesson is open")
   answer = open.answer(line, report)
-  if not open.has_result() { return answer }
+  if open.stage is :playing | :quit { return answer }
 
   lesson = Lesson.new(open.game, open.hints)
   @finished.push(lesson)

@@ -10,7 +10,7 @@ pub type Mode = single(Session, seed: Int, wanted_par: Par) | lessons(Apprentice
 // Returns true if a puzzle is open, and the player hasn't left it.
 pub fn Mode.is_playing(self) -> Bool {
   match self {
-    :single(open, _, _) => not open.is_over
+    :single(open, _, _) => open.stage is :playing
     :lessons(course, _) => course.is_playing()
   }
 }

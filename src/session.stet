@@ -24,33 +24,32 @@ fn Command.is_offered(self, report: Text?) -> Bool { self != :report or report i
 
 const no_such_command = "There's no such command. Try /help."
 
+// Whether play goes on, or how it ended.
+pub type Stage = playing | won | given_up | quit
+
 pub type Session {
   pub readonly game: Game,
   pub readonly hints: Size = 0,
   pub readonly is_just_hinted: Bool = false,  // the ladder hasn't changed since the last hint
-  pub readonly is_over: Bool = false,
-  pub readonly is_given_up: Bool = false,
+  pub readonly stage: Stage = :playing,
 }
-  claim @is_over or not @is_given_up
+  claim (@stage is :won) == @game.is_won()
   // Play never goes on past a rung that has both the charm and the flock.
-  claim @is_over or not @game.rungs.has(@game.puzzle.target())
+  claim @stage is :won or not @game.rungs.has(@game.puzzle.target())
   // So /redo can't win.
   claim holds_no_win(@game.puzzle, @game.taken)
 
 pub fn Session.new(take game: Game, hints: Size = 0, is_just_hinted: Bool = false) -> Session {
   proved require not game.rungs.has(game.puzzle.target()) and holds_no_win(game.puzzle, game.taken)
-  claim identical(result.game, game) and result.hints == hints and not result.is_over
+  claim identical(result.game, game) and result.hints == hints and result.stage is :playing
   claim result.is_just_hinted == is_just_hinted
 
   Session { game, hints, is_just_hinted }
 }
 
-// Returns true after a win or /solve, but not after /quit.
-pub fn Session.has_result(self) -> Bool { @game.is_won() or @is_given_up }
-
 // What /hint says about the ladder as it stands. This doesn't count it.
 pub fn Session.hint_text(self) -> Text {
-  proved require not @is_over
+  proved require @stage is :playing
 
   advice = @game.hint()
   story.hint(advice, @game.retreat_for_par(advice))
@@ -64,7 +63,7 @@ fn help(report: Text?) -> Text {
 }
 
 fn Session.run(edit self, command: Command, report: Text?) -> Text {
-  proved require not @is_over
+  proved require @stage is :playing
 
   height = @game.height()
   answer = match command {
@@ -84,13 +83,12 @@ fn Session.run(edit self, command: Command, report: Text?) -> Text {
     :rules => story.effects(@game.puzzle.rules.room)
     :report => report else no_such_command
     :solve => {
-      @is_over = true
-      @is_given_up = true
+      @stage = :given_up
       story.surrender(@game)
     }
     :help => help(report)
     :quit => {
-      @is_over = true
+      @stage = :quit
       "You tiptoe out and shut the door."
     }
   }
@@ -100,7 +98,7 @@ fn Session.run(edit self, command: Command, report: Text?) -> Text {
 }
 
 fn Session.say(edit self, word: Str, report: Text?) -> Text {
-  proved require not @is_over
+  proved require @stage is :playing
 
   @game.say(word) catch reason {
     is_command = Command.from_name(word) is some(command) and command.is_offered(report)
@@ -110,8 +108,10 @@ fn Session.say(edit self, word: Str, report: Text?) -> Text {
 
   @is_just_hinted = false
   commotion = story.commotion(@game)
-  @is_over = @game.is_won()
-  if @is_over { return "{commotion}\n{story.victory(@game, @hints)}" }
+  if @game.is_won() {
+    @stage = :won
+    return "{commotion}\n{story.victory(@game, @hints)}"
+  }
 
   is_near_miss = word == @game.puzzle.target().word
   fizzle = if is_near_miss { "\nRight charm, wrong flock. It fizzles." } else { "" }
@@ -122,8 +122,8 @@ pub fn normalized(line: [u8]) -> Text { unicode.trim(line.utf8_lossy()).lower_as
 
 // `report` is the answer to /report, or none if this puzzle isn't a lesson.
 pub fn Session.answer(edit self, line: [u8], report: Text? = none) -> Text {
-  require not @is_over
-  proved require not @is_over
+  require @stage is :playing
+  proved require @stage is :playing
   spec entry = normalized(line)
   spec earlier = (old self).game
 
@@ -136,8 +136,8 @@ pub fn Session.answer(edit self, line: [u8], report: Text? = none) -> Text {
   claim every story.victory returned announcement { result.ends_with(announcement) }
 
   // Nothing else ends a session, unless the player asks.
-  claim @is_over == (@game.is_won() or entry == "/solve" or entry == "/quit")
-  claim @is_given_up == (entry == "/solve")
+  claim (@stage is :playing) == not (@game.is_won() or entry == "/solve" or entry == "/quit")
+  claim (@stage is :given_up) == (entry == "/solve")
 
   // Each hint is counted, and none is ever refunded.
   claim @hints == old @hints + if entry == "/hint" { 1 } else { 0 }
@@ -211,7 +211,7 @@ pub fn Session.answer(edit self, line: [u8], report: Text? = none) -> Text {
 // Whatever line has just taken rungs back, /redo gives me exactly the ladder that I had before.
 // Nothing calls this, since its claim is proved for every session and line.
 pub fn redo_gives_back_my_ladder(take session: Session, line: [u8], report: Text?) -> Bool {
-  proved require not session.is_over
+  proved require session.stage is :playing
   claim result
 
   before = copy session.game.rungs

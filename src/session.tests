@@ -46,14 +46,14 @@ test "each refusal is explained" {
 
 test "the right word with the wrong flock doesn't end the game" {
   var session = Session.new(small_game())
-  expect session.answer("cot").contains("Right charm, wrong flock.") and not session.is_over
+  expect session.answer("cot").contains("Right charm, wrong flock.") and session.stage is :playing
 }
 
 test "a win is scored against par" {
   var session = Session.new(small_game())
   _ = session.answer("coat")
   expect session.answer("cot").ends_with("CAT 5 > COAT 7 > COT 2\nThat's par, in 2 rungs.")
-  expect session.is_over
+  expect session.stage is :won
   expect after(["coat", "cat", "bat", "hat", "cat", "coat", "cot"])
     .ends_with("Par's ladder: CAT 5 > COAT 7 > COT 2\nThat's 7 rungs, 5 over par.")
 }
@@ -88,7 +88,7 @@ const idle_lines: List<Text> = ["", "dog", "redo", "/moves", "/hint", "/ladder",
 test "after any play, /redo goes back through the ladders that I had" (lines: List<Line>) {
   var session = Session.new(small_game()), earlier = List<List<Rung>>()
   for line in lines {
-    if session.is_over { return }
+    if session.stage is not :playing { return }
     before = copy session.game.rungs
     match line {
       :move(pick) => {
@@ -110,7 +110,7 @@ test "after any play, /redo goes back through the ladders that I had" (lines: Li
     }
   }
 
-  if session.is_over { return }
+  if session.stage is not :playing { return }
   for rungs in reverse earlier {
     expect session.answer("/redo") == story.status(session.game) and session.game.rungs == rungs
   }
@@ -157,7 +157,7 @@ test "redo without its slash can be a rung" {
 
 test "giving up shows par's ladder, and ends the game" {
   var session = Session.new(small_game())
-  expect session.answer("/solve").ends_with("CAT 5 > COAT 7 > COT 2") and session.is_over
+  expect session.answer("/solve").ends_with("CAT 5 > COAT 7 > COT 2") and session.stage is :given_up
 }
 
 test "any line gets an answer that's safe to print" (line: List<u8>) {
