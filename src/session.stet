@@ -65,8 +65,7 @@ fn help(report: Text?) -> Text {
 fn Session.run(edit self, command: Command, report: Text?) -> Text {
   proved require @stage is :playing
 
-  height = @game.height()
-  answer = match command {
+  match command {
     :moves => story.moves(@game)
     :hint => {
       @hints += 1
@@ -92,9 +91,6 @@ fn Session.run(edit self, command: Command, report: Text?) -> Text {
       "You tiptoe out and shut the door."
     }
   }
-
-  if @game.height() != height { @is_just_hinted = false }
-  answer
 }
 
 fn Session.say(edit self, word: Str, report: Text?) -> Text {
@@ -106,7 +102,6 @@ fn Session.say(edit self, word: Str, report: Text?) -> Text {
     return story.refusal(@game, reason) + tip
   }
 
-  @is_just_hinted = false
   commotion = story.commotion(@game)
   if @game.is_won() {
     @stage = :won
@@ -116,6 +111,15 @@ fn Session.say(edit self, word: Str, report: Text?) -> Text {
   is_near_miss = word == @game.puzzle.target().word
   fizzle = if is_near_miss { "\nRight charm, wrong flock. It fizzles." } else { "" }
   "{commotion}{fizzle}\n{story.status(@game)}"
+}
+
+fn Session.reply_to(edit self, entry: Str, report: Text?) -> Text {
+  proved require @stage is :playing
+
+  if entry.is_empty() { return story.status(@game) }
+  name = entry.strip_prefix("/") else return @say(entry, report)
+  command = Command.from_name(name) else return no_such_command
+  @run(command, report)
 }
 
 pub fn normalized(line: [u8]) -> Text { unicode.trim(line.utf8_lossy()).lower_ascii() }
@@ -201,11 +205,13 @@ pub fn Session.answer(edit self, line: [u8], report: Text? = none) -> Text {
 
   claim every story.hint returned words { result == words }
 
-  typed = normalized(line)
-  if typed.is_empty() { return story.status(@game) }
-  name = typed.strip_prefix("/") else return @say(typed, report)
-  command = Command.from_name(name) else return no_such_command
-  @run(command, report)
+  height = @game.height()
+  reply = @reply_to(normalized(line), report)
+
+  // A line only adds rungs or only takes them, so the ladder has changed just if its height has.
+  // That saves keeping a copy of a long ladder to compare it with.
+  if @game.height() != height { @is_just_hinted = false }
+  reply
 }
 
 // Whatever line has just taken rungs back, /redo gives me exactly the ladder that I had before.
