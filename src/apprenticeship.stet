@@ -103,7 +103,7 @@ pub fn Apprenticeship.open_lesson(edit self) {
   claim if succeeds { @is_playing() }
   claim @plan == old @plan and @progress() == (old self).progress()
 
-  @session = Session.new(Game.new(@deal()))
+  @session = Session.new(Game.new(@deal()), is_lesson: true)
 }
 
 // What the player has done in the first unfinished lesson. Older saves lack the last two fields.
@@ -183,7 +183,12 @@ pub fn Apprenticeship.resume(edit self, progress: Progress) {
   current = Game.replay(@deal(), progress.current.words, progress.current.taken)
     else fail Forbidden {}
   if current.is_won() { fail Forbidden {} }
-  @session = Session.new(current, progress.current.hints, progress.current.is_just_hinted)
+  @session = Session.new(
+    current,
+    is_lesson: true,
+    hints: progress.current.hints,
+    is_just_hinted: progress.current.is_just_hinted,
+  )
 }
 
 pub fn Apprenticeship.heading(self) -> Text {
@@ -214,7 +219,8 @@ pub fn Apprenticeship.report(self) -> Text {
   "{text}\nTotal: {@total()} of {full_marks * @finished.size}"
 }
 
-pub fn Apprenticeship.answer(edit self, line: [u8]) -> Text {
+// The entry comes from `session.normalized`.
+pub fn Apprenticeship.answer(edit self, entry: Str) -> Text {
   proved require @is_playing()
   spec earlier = old @finished
 
@@ -230,22 +236,23 @@ pub fn Apprenticeship.answer(edit self, line: [u8]) -> Text {
     ended.par == open.game.puzzle.par()
       and ended.target == open.game.puzzle.target()
       and ended.hints == open.hints
-      and if session.normalized(line) == "/solve" {
+      and if entry == "/solve" {
         ended.rungs == open.game.rungs and not ended.is_won()
       } else {
         ended.rungs == open.game.rungs + [ended.target]
       }
   }
 
-  claim if session.normalized(line) == "/solve" { @session is none }
+  claim if entry == "/solve" { @session is none }
 
   // The total grows by what that lesson earned, and in no other way.
   claim @total()
     == (old self).total() + if @session is none { @finished[earlier.size].marks() } else { 0 }
 
-  report = @report()
+  if entry == "/report" { return @report() }
+
   edit open = @session else panic("a lesson is open")
-  answer = open.answer(line, report)
+  answer = open.answer(entry)
   if open.stage is :playing | :quit { return answer }
 
   lesson = Lesson.new(open.game, open.hints)

@@ -292,6 +292,17 @@ test "/report gives the options as they were asked for, and only finished lesson
   })
 }
 
+test "every lesson has /report, however it's typed, and even after a resume" with scenarios {
+  lines = " /REPORT\nreport\n/help\n"
+  with_tool(() => {
+    for _ in 0..2 {
+      screen = run_command("{two_lessons} --save place", input: lines).stdout
+      expect screen.contains("\n\nApprenticeship: {two_lessons}\nTotal: 0 of 0\n\n")
+      expect screen.contains("For the command, type /report.") and screen.contains("\n  /report ")
+    }
+  })
+}
+
 test "the report's options deal the same lessons, if the seed was random" with scenarios {
   with_tool(() => {
     first = run_command("--lessons 2", input: "/solve\n/solve\n").stdout

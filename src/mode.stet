@@ -46,19 +46,20 @@ pub fn Mode.opening(self) -> Text {
 pub fn Mode.answer(edit self, line: [u8]) -> Text {
   proved require @is_playing()
 
-  // The line is handed on once, as it is, and its answer is handed back as it is.
-  claim before Session.answer(_, handed, _) { handed == line }
-  claim before Apprenticeship.answer(_, handed) { handed == line }
-  claim Session.answer.calls.size == 1
+  // The line is handed on once, and its answer is handed back as it is.
+  claim before Session.answer(_, entry) { entry == session.normalized(line) }
+  claim before Apprenticeship.answer(_, entry) { entry == session.normalized(line) }
+  claim Session.answer.calls.size <= 1 and Apprenticeship.answer.calls.size <= 1
   claim if self is :single(_, _, _) {
     last Session.answer returned reply and result == reply
   } else {
     last Apprenticeship.answer returned reply and result == reply
   }
 
+  entry = session.normalized(line)
   match edit self {
-    :single(open, _, _) => open.answer(line)
-    :lessons(course, _) => course.answer(line)
+    :single(open, _, _) => open.answer(entry)
+    :lessons(course, _) => course.answer(entry)
   }
 }
 

@@ -19,9 +19,6 @@ table Command | summary: Str {
   quit        | "leave the ducks to it"
 }
 
-// /report exists only in a lesson.
-fn Command.is_offered(self, report: Text?) -> Bool { self != :report or report is not none }
-
 const no_such_command = "There's no such command. Try /help."
 
 // Whether play goes on, or how it ended.
@@ -29,6 +26,7 @@ pub type Stage = playing | won | given_up | quit
 
 pub type Session {
   pub readonly game: Game,
+  pub readonly is_lesson: Bool,
   pub readonly hints: Size = 0,
   pub readonly is_just_hinted: Bool = false,  // the ladder hasn't changed since the last hint
   pub readonly stage: Stage = :playing,
@@ -39,12 +37,17 @@ pub type Session {
   // So /redo can't win.
   claim holds_no_win(@game.puzzle, @game.taken)
 
-pub fn Session.new(take game: Game, hints: Size = 0, is_just_hinted: Bool = false) -> Session {
+pub fn Session.new(
+  take game: Game,
+  is_lesson: Bool = false,
+  hints: Size = 0,
+  is_just_hinted: Bool = false,
+) -> Session {
   proved require not game.rungs.has(game.puzzle.target()) and holds_no_win(game.puzzle, game.taken)
   claim identical(result.game, game) and result.hints == hints and result.stage is :playing
-  claim result.is_just_hinted == is_just_hinted
+  claim result.is_lesson == is_lesson and result.is_just_hinted == is_just_hinted
 
-  Session { game, hints, is_just_hinted }
+  Session { game, is_lesson, hints, is_just_hinted }
 }
 
 // What /hint says about the ladder as it stands. This doesn't count it.
@@ -55,14 +58,16 @@ pub fn Session.hint_text(self) -> Text {
   story.hint(advice, @game.retreat_for_par(advice))
 }
 
-fn help(report: Text?) -> Text {
-  offered = Command.all.filter(command => command.is_offered(report))
+fn Session.offers(self, command: Command) -> Bool { command != :report or @is_lesson }
+
+fn Session.help(self) -> Text {
+  offered = Command.all.filter(command => @offers(command))
   rows: List<List<Text>> = offered.map(command => ["  /{command.name}", "{command.summary}"])
   heading = "Type a word that's one letter from the last, or one of these:"
   "{heading}\n{unicode.format_table(rows, []).trim_end()}"
 }
 
-fn Session.run(edit self, command: Command, report: Text?) -> Text {
+fn Session.run(edit self, command: Command) -> Text {
   proved require @stage is :playing
 
   match command {
@@ -80,12 +85,13 @@ fn Session.run(edit self, command: Command, report: Text?) -> Text {
     :redo => if @game.redo() { story.status(@game) } else { "There's no rung to put back." }
     :ladder => story.ladder_text(@game.rungs)
     :rules => story.effects(@game.puzzle.rules.room)
-    :report => report else no_such_command
+    // A session knows no marks, so an apprenticeship answers this itself.
+    :report => no_such_command
     :solve => {
       @stage = :given_up
       story.surrender(@game)
     }
-    :help => help(report)
+    :help => @help()
     :quit => {
       @stage = :quit
       "You tiptoe out and shut the door."
@@ -93,11 +99,11 @@ fn Session.run(edit self, command: Command, report: Text?) -> Text {
   }
 }
 
-fn Session.say(edit self, word: Str, report: Text?) -> Text {
+fn Session.say(edit self, word: Str) -> Text {
   proved require @stage is :playing
 
   @game.say(word) catch reason {
-    is_command = Command.from_name(word) is some(command) and command.is_offered(report)
+    is_command = Command.from_name(word) is some(command) and @offers(command)
     tip = if is_command { " For the command, type /{word}." } else { "" }
     return story.refusal(@game, reason) + tip
   }
@@ -113,22 +119,22 @@ fn Session.say(edit self, word: Str, report: Text?) -> Text {
   "{commotion}{fizzle}\n{story.status(@game)}"
 }
 
-fn Session.reply_to(edit self, entry: Str, report: Text?) -> Text {
+fn Session.reply_to(edit self, entry: Str) -> Text {
   proved require @stage is :playing
 
   if entry.is_empty() { return story.status(@game) }
-  name = entry.strip_prefix("/") else return @say(entry, report)
+  name = entry.strip_prefix("/") else return @say(entry)
   command = Command.from_name(name) else return no_such_command
-  @run(command, report)
+  @run(command)
 }
 
+// Returns the entry that a typed line stands for.
 pub fn normalized(line: [u8]) -> Text { unicode.trim(line.utf8_lossy()).lower_ascii() }
 
-// `report` is the answer to /report, or none if this puzzle isn't a lesson.
-pub fn Session.answer(edit self, line: [u8], report: Text? = none) -> Text {
+// The entry comes from `normalized`.
+pub fn Session.answer(edit self, entry: Str) -> Text {
   require @stage is :playing
   proved require @stage is :playing
-  spec entry = normalized(line)
   spec earlier = (old self).game
 
   // The exception is for overflow in the count of hints, which would take 2^56 of them.
@@ -206,7 +212,7 @@ pub fn Session.answer(edit self, line: [u8], report: Text? = none) -> Text {
   claim every story.hint returned words { result == words }
 
   height = @game.height()
-  reply = @reply_to(normalized(line), report)
+  reply = @reply_to(entry)
 
   // A line only adds rungs or only takes them, so the ladder has changed just if its height has.
   // That saves keeping a copy of a long ladder to compare it with.
@@ -215,14 +221,14 @@ pub fn Session.answer(edit self, line: [u8], report: Text? = none) -> Text {
 }
 
 // Whatever line has just taken rungs back, /redo gives me exactly the ladder that I had before.
-// Nothing calls this, since its claim is proved for every session and line.
-pub fn redo_gives_back_my_ladder(take session: Session, line: [u8], report: Text?) -> Bool {
+// Nothing calls this, since its claim is proved for every session and entry.
+pub fn redo_gives_back_my_ladder(take session: Session, entry: Str) -> Bool {
   proved require session.stage is :playing
   claim result
 
   before = copy session.game.rungs
-  _ = session.answer(line, report)
+  _ = session.answer(entry)
   if session.game.rungs.size >= before.size { return true }
-  _ = session.answer("/redo", report)
+  _ = session.answer("/redo")
   session.game.rungs == before
 }

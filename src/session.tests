@@ -5,7 +5,7 @@ import ./puzzle { Puzzle }
 // Returns the answer to the last of the lines.
 fn after(lines: [Str]) -> Text {
   var session = Session.new(small_game()), answer = ""
-  for line in lines { answer = session.answer(line) }
+  for line in lines { answer = session.answer(normalized(line)) }
   answer
 }
 
@@ -68,7 +68,7 @@ test "/redo shows a rung as /undo does, even one with no moves" {
   rules = fixtures.small_rules("bat cat cot")
   var session = Session.new(Game.new(Puzzle.new(rules, Rung { word: "cat", flock: 6 }, ["bat"])))
   for line in ["cot", "/undo"] { _ = session.answer(line) }
-  expect session.answer(" /REDO ") == """
+  expect session.answer(normalized(" /REDO ")) == """
     [🦆🦆🦆🦆🦆🦆🦆🦆🦆🦆🦆🦆]
     Rung 1: COT with 12 ducks. You need BAT with 7 ducks.
     No word will work from here. Try /undo.
@@ -162,7 +162,7 @@ test "giving up shows par's ladder, and ends the game" {
 
 test "any line gets an answer that's safe to print" (line: List<u8>) {
   var session = Session.new(small_game())
-  answer = session.answer(line)
+  answer = session.answer(normalized(line))
   expect not answer.is_empty() and answer.bytes.all(byte => byte == '\n' or byte >= ' ')
 }
 
@@ -225,9 +225,8 @@ test "/report is a command only in a lesson" {
   expect after(["/report"]) == "There's no such command. Try /help."
   expect after(["report"]) == "That word isn't in the spellbook."
 
-  var lesson = Session.new(small_game())
-  expect lesson.answer(" /REPORT", "So far, so good") == "So far, so good"
-  expect lesson.answer("report", "").ends_with("For the command, type /report.")
-  expect lesson.answer("/help", "") == after(["/help"])
+  var lesson = Session.new(small_game(), is_lesson: true)
+  expect lesson.answer("report").ends_with("For the command, type /report.")
+  expect lesson.answer("/help") == after(["/help"])
     .replace("  /solve", "  /report   show your marks for the lessons so far\n  /solve")
 }
