@@ -1,25 +1,9 @@
 // Answers each line that the player types.
 import unicode
+import ./command { Command }
 import ./game { Game, holds_no_win }
 import ./ladder
 import ./story
-
-// A command is typed with a slash, since its name may be a word in the list too.
-table Command | summary: Str {
-  moves       | "list the words that you can say next"
-  hint        | "ask for the next rung toward both the charm and the flock"
-  undo        | "take back the last rung"
-  restart     | "go back to the first word"
-  redo        | "put back what /undo or /restart took"
-  ladder      | "show your ladder so far"
-  rules       | "show what each slip does"
-  report      | "show your marks for the lessons so far"
-  solve       | "give up, and see par's ladder"
-  help        | "show this list"
-  quit        | "leave the ducks to it"
-}
-
-const no_such_command = "There's no such command. Try /help."
 
 // Whether play goes on, or how it ended.
 pub type Stage = playing | won | given_up | quit
@@ -60,13 +44,6 @@ pub fn Session.hint_text(self) -> Text {
 
 fn Session.offers(self, command: Command) -> Bool { command != :report or @is_lesson }
 
-fn Session.help(self) -> Text {
-  offered = Command.all.filter(command => @offers(command))
-  rows: List<List<Text>> = offered.map(command => ["  /{command.name}", "{command.summary}"])
-  heading = "Type a word that's one letter from the last, or one of these:"
-  "{heading}\n{unicode.format_table(rows, []).trim_end()}"
-}
-
 fn Session.run(edit self, command: Command) -> Text {
   proved require @stage is :playing
 
@@ -77,24 +54,24 @@ fn Session.run(edit self, command: Command) -> Text {
       @is_just_hinted = true
       @hint_text()
     }
-    :undo => if @game.undo() { story.status(@game) } else { "There's no rung to take back." }
+    :undo => if @game.undo() { story.status(@game) } else { story.nothing_to_undo }
     :restart => {
       @game.restart()
       story.status(@game)
     }
-    :redo => if @game.redo() { story.status(@game) } else { "There's no rung to put back." }
+    :redo => if @game.redo() { story.status(@game) } else { story.nothing_to_redo }
     :ladder => story.ladder_text(@game.rungs)
     :rules => story.effects(@game.puzzle.rules.room)
     // A session knows no marks, so an apprenticeship answers this itself.
-    :report => no_such_command
+    :report => story.no_such_command
     :solve => {
       @stage = :given_up
       story.surrender(@game)
     }
-    :help => @help()
+    :help => story.help(Command.all.filter(other => @offers(other)))
     :quit => {
       @stage = :quit
-      "You tiptoe out and shut the door."
+      story.farewell
     }
   }
 }
@@ -103,9 +80,9 @@ fn Session.say(edit self, word: Str) -> Text {
   proved require @stage is :playing
 
   @game.say(word) catch reason {
+    refusal = story.refusal(@game, reason)
     is_command = Command.from_name(word) is some(command) and @offers(command)
-    tip = if is_command { " For the command, type /{word}." } else { "" }
-    return story.refusal(@game, reason) + tip
+    return if is_command { "{refusal} {story.command_tip(word)}" } else { refusal }
   }
 
   commotion = story.commotion(@game)
@@ -115,7 +92,7 @@ fn Session.say(edit self, word: Str) -> Text {
   }
 
   is_near_miss = word == @game.puzzle.target().word
-  fizzle = if is_near_miss { "\nRight charm, wrong flock. It fizzles." } else { "" }
+  fizzle = if is_near_miss { "\n{story.fizzle}" } else { "" }
   "{commotion}{fizzle}\n{story.status(@game)}"
 }
 
@@ -124,7 +101,7 @@ fn Session.reply_to(edit self, entry: Str) -> Text {
 
   if entry.is_empty() { return story.status(@game) }
   name = entry.strip_prefix("/") else return @say(entry)
-  command = Command.from_name(name) else return no_such_command
+  command = Command.from_name(name) else return story.no_such_command
   @run(command)
 }
 

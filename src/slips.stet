@@ -1,14 +1,13 @@
 // The kinds of slip, and which one turns one word into another.
 
-pub table Slip     | label: Str {
-  change_vowel     | "changing a vowel for a vowel"
-  change_consonant | "changing a consonant for a consonant"
-  change_across    | "changing a vowel for a consonant, or back"
-  add_vowel        | "adding a vowel"
-  add_consonant    | "adding a consonant"
-  drop_vowel       | "dropping a vowel"
-  drop_consonant   | "dropping a consonant"
-}
+pub type Slip =
+  | change_vowel
+  | change_consonant
+  | change_across  // a vowel for a consonant, or back
+  | add_vowel
+  | add_consonant
+  | drop_vowel
+  | drop_consonant
 
 fn is_vowel(letter: u8) -> Bool { letter is 'a' | 'e' | 'i' | 'o' | 'u' }
 
@@ -39,7 +38,7 @@ pub spec fn is_one_edit(from: [u8], to: [u8]) -> Bool {
 // This repeats `is_vowel` on purpose, so that a slip in one doesn't change the other.
 spec fn is_among_vowels(letter: u8) -> Bool { "aeiou".bytes.has(letter) }
 
-// The edit at this position is of this kind, as the kind's label describes it.
+// The edit at this position is of this kind.
 pub spec fn is_slip_at(slip: Slip, from: [u8], to: [u8], at: Int) -> Bool {
   match slip {
     :change_vowel =>

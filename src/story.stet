@@ -1,5 +1,6 @@
 // All that the game says to the player about a puzzle. No text here ends with a newline.
 import unicode
+import ./command { Command }
 import ./ducks { Effect, Room }
 import ./game { Game, Hint, Retreat }
 import ./ladder { Refusal, Rung }
@@ -10,6 +11,16 @@ fn rung_count(count: Int) -> Text { count.with_noun("rung", "rungs") }
 pub fn charm(rung: Rung) -> Text { rung.word.upper_ascii() }
 fn place(rung: Rung) -> Text { "{charm(rung)} with {duck_count(rung.flock)}" }
 
+table slip_text(slip: Slip) -> Str {
+  :change_vowel     => "changing a vowel for a vowel"
+  :change_consonant => "changing a consonant for a consonant"
+  :change_across    => "changing a vowel for a consonant, or back"
+  :add_vowel        => "adding a vowel"
+  :add_consonant    => "adding a consonant"
+  :drop_vowel       => "dropping a vowel"
+  :drop_consonant   => "dropping a consonant"
+}
+
 fn effect_text(effect: Effect) -> Text {
   match effect {
     :double => "doubles the flock"
@@ -19,7 +30,8 @@ fn effect_text(effect: Effect) -> Text {
 }
 
 pub fn effects(room: Room) -> Text {
-  rows: List<List<Text>> = Slip.all.map(slip => ["  {slip.label}", effect_text(room.effect(slip))])
+  rows: List<List<Text>> =
+    Slip.all.map(slip => ["  {slip_text(slip)}", effect_text(room.effect(slip))])
   heading = "The room holds {duck_count(room.capacity)}. The vowels are a, e, i, o and u."
   "{heading}\n{unicode.format_table(rows, []).trim_end()}"
 }
@@ -70,7 +82,7 @@ pub fn commotion(game: Game) -> Text {
     :remove(_) => departures[game.height() % departures.size]
   }
 
-  "{sentence_start(slip.label)} {effect_text(effect)}. {sound}"
+  "{sentence_start(slip_text(slip))} {effect_text(effect)}. {sound}"
 }
 
 const arrivals: List<Text> = [
@@ -89,6 +101,8 @@ const departures: List<Text> = [
 
 fn sentence_start(words: Str) -> Text { words[..1].upper_ascii() + words[1..] }
 
+pub const fizzle = "Right charm, wrong flock. It fizzles."
+
 pub fn refusal(game: Game, reason: Refusal) -> Text {
   top = game.top()
   room = game.puzzle.rules.room
@@ -96,13 +110,40 @@ pub fn refusal(game: Game, reason: Refusal) -> Text {
     :unlisted => "That word isn't in the spellbook."
     :same_word => "You're already on {charm(top)}."
     :too_far => "That's more than one letter from {charm(top)}."
-    :too_few(slip) =>
-      "{sentence_start(slip.label)} {effect_text(room.effect(slip))}, but you have {top.flock}."
+    :too_few(slip) => "{sentence_start(slip_text(slip))} {effect_text(room.effect(slip))}, but you have {top.flock}."
     :too_many(slip) => {
       count = room.effect(slip).applied_to(top.flock)
-      "{sentence_start(slip.label)} would make {duck_count(count)}, but the room holds {room.capacity}."
+      "{sentence_start(slip_text(slip))} would make {duck_count(count)}, but the room holds {room.capacity}."
     }
   }
+}
+
+// Follows the refusal of a word that's also a command's name.
+pub fn command_tip(name: Str) -> Text { "For the command, type /{name}." }
+
+pub const no_such_command = "There's no such command. Try /help."
+pub const nothing_to_undo = "There's no rung to take back."
+pub const nothing_to_redo = "There's no rung to put back."
+pub const farewell = "You tiptoe out and shut the door."
+
+table summary(command: Command) -> Str {
+  :moves   => "list the words that you can say next"
+  :hint    => "ask for the next rung toward both the charm and the flock"
+  :undo    => "take back the last rung"
+  :restart => "go back to the first word"
+  :redo    => "put back what /undo or /restart took"
+  :ladder  => "show your ladder so far"
+  :rules   => "show what each slip does"
+  :report  => "show your marks for the lessons so far"
+  :solve   => "give up, and see par's ladder"
+  :help    => "show this list"
+  :quit    => "leave the ducks to it"
+}
+
+pub fn help(offered: [Command]) -> Text {
+  rows: List<List<Text>> = offered.map(command => ["  /{command.name}", "{summary(command)}"])
+  heading = "Type a word that's one letter from the last, or one of these:"
+  "{heading}\n{unicode.format_table(rows, []).trim_end()}"
 }
 
 pub fn ladder_text(rungs: [Rung]) -> Text {
