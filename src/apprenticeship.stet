@@ -1,34 +1,12 @@
 // A run of lessons, each of which is a session with a puzzle of its own.
-import json { Json }
 import ./game { Game }
 import ./ladder { Rules, Rung }
 import ./lexicon { Lexicon }
-import ./marks { Lesson, full_marks }
+import ./marks { Lesson }
+import ./plan { Plan }
 import ./puzzle { Par, Puzzle }
 import ./session { Session }
 import ./story
-
-pub type LessonCount = Int where 1 <= it <= 12
-
-// The seed and the par are the first lesson's. Each later lesson adds one to both.
-pub type Plan { pub readonly lessons: LessonCount, pub readonly seed: Int, pub readonly par: Par }
-  claim max(@seed, @par) <= Int.max_value() - (@lessons - 1)
-
-pub Plan is Json
-
-// Returns none if the last lesson's seed or par would be out of range.
-pub fn Plan.checked(lessons: LessonCount, seed: Int, par: Par) -> Plan? {
-  spec last = lessons - 1
-  claim (result is none) == (seed + last > Int.max_value() or par + last > Int.max_value())
-  claim if result is some(plan) {
-    plan.lessons == lessons and plan.seed == seed and plan.par == par
-  }
-
-  if max(seed, par) > Int.max_value() - (lessons - 1) { return none }
-  Plan { lessons, seed, par }
-}
-
-pub fn Plan.options(self) -> Text { "--lessons {@lessons} --seed {@seed} --par {@par}" }
 
 pub type Apprenticeship {
   pub readonly plan: Plan,
@@ -191,33 +169,7 @@ pub fn Apprenticeship.resume(edit self, progress: Progress) {
   )
 }
 
-pub fn Apprenticeship.heading(self) -> Text {
-  "Lesson {@finished.size + 1} of {@plan.lessons}. Marks so far: {@total()}."
-}
-
-fn report_line(number: Int, lesson: Lesson) -> Text {
-  charms = "{story.charm(lesson.rungs[0])} to {story.charm(lesson.target)}"
-  outcome = if lesson.is_won() { "won in {lesson.height()}" } else { "given up" }
-  score = "hints {lesson.hints}, marks {lesson.marks()}"
-  "Lesson {number}: {charms}, par {lesson.par}, {outcome}, {score}"
-}
-
-// Writes a file's name so that a POSIX shell reads it as one word, which isn't taken for an option.
-// shlex.quote leaves more names bare than NOTES.md allows.
-fn shell_word(name: Str) -> Text {
-  path = if name.starts_with("-") { "./{name}" } else { "{name}" }
-  is_plain =
-    path.bytes.all(byte => byte is 'a'..='z' | 'A'..='Z' | '0'..='9' | '_' | '.' | '/' | '-')
-  if is_plain { path } else { "'" + path.replace("'", `'\''`) + "'" }
-}
-
-pub fn Apprenticeship.report(self) -> Text {
-  var text = "Apprenticeship: {@plan.options()}"
-  if @list_name is some(name) { text.add(" --words {shell_word(name)}") }
-  for at, lesson in @finished { text.add("\n{report_line(at + 1, lesson)}") }
-
-  "{text}\nTotal: {@total()} of {full_marks * @finished.size}"
-}
+pub fn Apprenticeship.report(self) -> Text { story.report(@plan, @list_name, @finished, @total()) }
 
 // The entry comes from `session.normalized`.
 pub fn Apprenticeship.answer(edit self, entry: Str) -> Text {
@@ -258,5 +210,5 @@ pub fn Apprenticeship.answer(edit self, entry: Str) -> Text {
   lesson = Lesson.new(open.game, open.hints)
   @finished.push(lesson)
   @session = none
-  "{answer}\n\nLesson {@finished.size} earns {lesson.marks()} of {full_marks} marks."
+  "{answer}\n\n{story.earnings(@finished.size, lesson)}"
 }

@@ -1,5 +1,6 @@
 import json
 import ./fixtures { words_from_pool }
+import ./plan { LessonCount }
 
 fn begin(lessons: LessonCount, seed: Int, par: Par, lexicon: Lexicon) -> Apprenticeship {
   Apprenticeship.new(Plan.checked(lessons, seed, par) else panic("it's in range"), lexicon, none)

@@ -8,6 +8,7 @@ import ./options { BadOptions, Options }
 import ./puzzle
 import ./save { SaveFile }
 import ./session { Session }
+import ./story
 
 // All that has been printed so far is known to have been written out.
 spec fn is_all_shown() -> Bool {
@@ -141,9 +142,12 @@ fn main() -> u8 {
       puzzle.NoLadder(_) => "no two words in the list are one letter apart"
       BadOptions(:no_lessons) => "there's no such save, and a new one needs --lessons"
       BadOptions(:out_of_range) => "the last lesson's seed or par would be out of range"
-      BadOptions(:differ_from(plan)) => "the save began with {system.unquoted_line(plan.options())}"
+      BadOptions(:differ_from(plan)) =>
+        "the save began with {system.unquoted_line(story.options(plan))}"
       apprenticeship.Forbidden(_) => "the save holds a ladder that the rules forbid"
-      save.Refusal(refusal) => refusal.message
+      save.Refusal(:not_a_save) => "the file for --save is empty, cut short or not a save"
+      save.Refusal(:list_missing) => "the save needs its word list, so give that again with --words"
+      save.Refusal(:other_words) => "the save was made with a different list of words"
       save.Unsaved(:failed(error)) => "couldn't save: {error}"
       save.Unsaved(:overtaken) => "couldn't save, because the file was changed during this run"
     }

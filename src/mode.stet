@@ -39,7 +39,10 @@ pub fn Mode.opening(self) -> Text {
 
   match self {
     :single(open, seed, _) => story.opening(open.game, seed)
-    :lessons(course, _) => "{course.heading()}\n{story.opening(@session().game, course.seed())}"
+    :lessons(course, _) => {
+      heading = story.lesson_heading(course.finished.size + 1, course.plan, course.total())
+      "{heading}\n{story.opening(@session().game, course.seed())}"
+    }
   }
 }
 

@@ -1,9 +1,10 @@
 // The command line, and the play that it asks for.
 import cli
-import ./apprenticeship { Apprenticeship, LessonCount, Plan }
+import ./apprenticeship { Apprenticeship }
 import ./game { Game }
 import ./lexicon { Lexicon }
 import ./mode { Mode }
+import ./plan { LessonCount, Plan }
 import ./puzzle { Par }
 import ./save { Save, SaveFile, WordList }
 import ./session { Session }

@@ -3,8 +3,9 @@ import codec
 import io
 import json { Json }
 import sha256
-import ./apprenticeship { Apprenticeship, Plan, Progress }
+import ./apprenticeship { Apprenticeship, Progress }
 import ./lexicon { Lexicon }
+import ./plan { Plan }
 
 // The digest is of the lexicon's words, so a list's name, order and case don't affect it.
 pub data WordList { digest: Text, is_supplied: Bool }
@@ -20,11 +21,7 @@ Save is Json { is_saved = true }
 
 pub proof fn reads_back(save: Save) { claim json.try_decode<Save>(json.encode(save)) == save }
 
-pub table Refusal | message: LogLine {
-  not_a_save      | "the file for --save is empty, cut short or not a save"
-  list_missing    | "the save needs its word list, so give that again with --words"
-  other_words     | "the save was made with a different list of words"
-}
+pub type Refusal = not_a_save | list_missing | other_words
 
 // The file couldn't be written, or another run has written it since this one last did.
 pub type Unsaved = failed(io.Error) | overtaken

@@ -1,14 +1,18 @@
-// All that the game says to the player about a puzzle. No text here ends with a newline.
+// All that the game says to the player, about a puzzle and then about lessons. No text here ends
+// with a newline. The warnings and errors, which go to standard error, are in main.stet.
 import unicode
 import ./command { Command }
 import ./ducks { Effect, Room }
 import ./game { Game, Hint, Retreat }
 import ./ladder { Refusal, Rung }
+import ./marks { Lesson, full_marks }
+import ./plan { Plan }
+import ./shell
 import ./slips { Slip }
 
 fn duck_count(count: Int) -> Text { count.with_noun("duck", "ducks") }
 fn rung_count(count: Int) -> Text { count.with_noun("rung", "rungs") }
-pub fn charm(rung: Rung) -> Text { rung.word.upper_ascii() }
+fn charm(rung: Rung) -> Text { rung.word.upper_ascii() }
 fn place(rung: Rung) -> Text { "{charm(rung)} with {duck_count(rung.flock)}" }
 
 table slip_text(slip: Slip) -> Str {
@@ -206,4 +210,33 @@ pub fn victory(game: Game, hints: Int) -> Text {
   }
 
   lines.join("\n")
+}
+
+// Comes before a lesson's opening.
+pub fn lesson_heading(number: Int, plan: Plan, total: Int) -> Text {
+  "Lesson {number} of {plan.lessons}. Marks so far: {total}."
+}
+
+pub fn earnings(number: Int, lesson: Lesson) -> Text {
+  "Lesson {number} earns {lesson.marks()} of {full_marks} marks."
+}
+
+pub fn options(plan: Plan) -> Text {
+  "--lessons {plan.lessons} --seed {plan.seed} --par {plan.par}"
+}
+
+fn report_line(number: Int, lesson: Lesson) -> Text {
+  charms = "{charm(lesson.rungs[0])} to {charm(lesson.target)}"
+  outcome = if lesson.is_won() { "won in {lesson.height()}" } else { "given up" }
+  score = "hints {lesson.hints}, marks {lesson.marks()}"
+  "Lesson {number}: {charms}, par {lesson.par}, {outcome}, {score}"
+}
+
+// `list_name` is none for the built-in list.
+pub fn report(plan: Plan, list_name: Str?, finished: [Lesson], total: Int) -> Text {
+  var text = "Apprenticeship: {options(plan)}"
+  if list_name is some(name) { text.add(" --words {shell.quote(name)}") }
+  for at, lesson in finished { text.add("\n{report_line(at + 1, lesson)}") }
+
+  "{text}\nTotal: {total} of {full_marks * finished.size}"
 }
