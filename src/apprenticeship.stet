@@ -1,9 +1,10 @@
 // A run of lessons, each of which is a session with a puzzle of its own.
 import ./game { Game }
-import ./ladder { Rules, Rung }
+import ./ladder { Rules }
 import ./lexicon { Lexicon }
 import ./marks { Lesson }
 import ./plan { Plan }
+import ./progress { Attempt, Forbidden, Progress, is_lawful }
 import ./puzzle { Par, Puzzle }
 import ./session { Session }
 import ./story
@@ -21,12 +22,6 @@ pub type Apprenticeship {
   }
   claim every at, lesson in @finished { is_lawful(@plan, @lexicon, at, lesson) }
   claim if @session is some(open) { is_dealt(@plan, @lexicon, @finished.size, open.game.puzzle) }
-
-spec fn is_lawful(plan: Plan, lexicon: Lexicon, at: Int, lesson: Lesson) -> Bool {
-  0 <= at < plan.lessons
-    and lesson.par <= plan.par + at
-    and lesson.keeps(Rules { lexicon, room: puzzle.room_for(plan.seed + at) })
-}
 
 spec fn is_dealt(plan: Plan, lexicon: Lexicon, at: Int, dealt: Puzzle) -> Bool {
   0 <= at < plan.lessons
@@ -84,43 +79,17 @@ pub fn Apprenticeship.open_lesson(edit self) {
   @session = Session.new(Game.new(@deal()), is_lesson: true)
 }
 
-// What the player has done in the first unfinished lesson. Older saves lack the last two fields.
-pub data Attempt {
-  words: List<Text>,
-  hints: Size,
-  taken: List<List<Rung>> = [],
-  is_just_hinted: Bool = false,
-}
-
-const blank = Attempt { words: [], hints: 0 }
-
-// `current` is blank between lessons and after the last, just as it is when a lesson opens.
-pub data Progress { finished: List<Lesson>, current: Attempt }
-
-// No player could have made this progress under the rules.
-pub data Forbidden {}
-
 pub fn Apprenticeship.progress(self) -> Progress {
-  open = @session else return Progress { finished: @finished, current: blank }
-  current = Attempt {
-    words: game.words_of(open.game.rungs),
-    hints: open.hints,
-    taken: open.game.taken,
-    is_just_hinted: open.is_just_hinted,
-  }
-
+  current = if @session is some(open) { Attempt.new(open) } else { progress.blank }
   Progress { finished: @finished, current }
 }
 
-// Brings a new apprenticeship to this point. Every ladder is checked, but the finished lessons
-// aren't dealt again, since on a large list each deal can take seconds.
-pub fn Apprenticeship.resume(edit self, progress: Progress) {
+// Brings a new apprenticeship to this point, or fails with progress.Forbidden.
+pub fn Apprenticeship.resume(edit self, saved: Progress) {
   proved require @finished.is_empty() and @session is none
 
   // No rung, hint or finished lesson is gained or lost.
-  claim if succeeds {
-    @progress() == progress and (@is_complete() or @is_playing())
-  }
+  claim if succeeds { @progress() == saved and (@is_complete() or @is_playing()) }
 
   claim @plan == old @plan
 
@@ -128,7 +97,7 @@ pub fn Apprenticeship.resume(edit self, progress: Progress) {
   claim every played: Apprenticeship {
     if played.plan == @plan
         and identical(played.lexicon, @lexicon)
-        and played.finished == progress.finished {
+        and played.finished == saved.finished {
       @finished == played.finished
     }
   }
@@ -142,31 +111,13 @@ pub fn Apprenticeship.resume(edit self, progress: Progress) {
     }
   }
 
-  if progress.finished.size > @plan.lessons { fail Forbidden {} }
-
-  var rules = Rules { lexicon: @lexicon, room: puzzle.room_for(@seed()) }
-  for at, lesson in progress.finished {
-    invariant @finished == progress.finished[..at]
-
-    rules.room = puzzle.room_for(@seed())
-    if lesson.par > @par() or not lesson.keeps(rules) { fail Forbidden {} }
-    @finished.push(lesson)
+  progress.check_finished(@plan, @lexicon, saved.finished)
+  @finished = saved.finished
+  if not @is_complete() {
+    @session = saved.current.replay(@deal())
+  } else if saved.current != progress.blank {
+    fail Forbidden {}
   }
-
-  if @is_complete() {
-    if progress.current != blank { fail Forbidden {} }
-    return
-  }
-
-  current = Game.replay(@deal(), progress.current.words, progress.current.taken)
-    else fail Forbidden {}
-  if current.is_won() { fail Forbidden {} }
-  @session = Session.new(
-    current,
-    is_lesson: true,
-    hints: progress.current.hints,
-    is_just_hinted: progress.current.is_just_hinted,
-  )
 }
 
 pub fn Apprenticeship.report(self) -> Text { story.report(@plan, @list_name, @finished, @total()) }

@@ -1,5 +1,6 @@
 import json
 import ./fixtures { words_from_pool }
+import ./ladder { Rung }
 import ./plan { LessonCount }
 
 fn begin(lessons: LessonCount, seed: Int, par: Par, lexicon: Lexicon) -> Apprenticeship {

@@ -1,10 +1,10 @@
 import cli
 import io
 import system
-import ./apprenticeship
 import ./lexicon { Lexicon }
 import ./mode { Mode }
 import ./options { BadOptions, Options }
+import ./progress
 import ./puzzle
 import ./save { SaveFile }
 import ./session { Session }
@@ -144,7 +144,7 @@ fn main() -> u8 {
       BadOptions(:out_of_range) => "the last lesson's seed or par would be out of range"
       BadOptions(:differ_from(plan)) =>
         "the save began with {system.unquoted_line(story.options(plan))}"
-      apprenticeship.Forbidden(_) => "the save holds a ladder that the rules forbid"
+      progress.Forbidden(_) => "the save holds a ladder that the rules forbid"
       save.Refusal(:not_a_save) => "the file for --save is empty, cut short or not a save"
       save.Refusal(:list_missing) => "the save needs its word list, so give that again with --words"
       save.Refusal(:other_words) => "the save was made with a different list of words"

@@ -3,9 +3,10 @@ import codec
 import io
 import json { Json }
 import sha256
-import ./apprenticeship { Apprenticeship, Progress }
+import ./apprenticeship { Apprenticeship }
 import ./lexicon { Lexicon }
 import ./plan { Plan }
+import ./progress { Progress }
 
 // The digest is of the lexicon's words, so a list's name, order and case don't affect it.
 pub data WordList { digest: Text, is_supplied: Bool }
