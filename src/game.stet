@@ -1,6 +1,6 @@
 // A player's climb through one puzzle.
+import ./graph { Graph }
 import ./ladder { Rules, Rung }
-import ./link_cache { LinkCache }
 import ./puzzle { Puzzle }
 import ./search
 
@@ -190,15 +190,10 @@ pub fn Game.moves(self) -> List<Rung> {
 // the player.
 pub data Hint { undo: Size, route: List<Rung> }
 
-fn Game.route_from(
-  self,
-  height: Size,
-  edit cache: LinkCache,
-  max_height: Size? = none,
-) -> List<Rung>? {
-  proved require height < @rungs.size and cache.is_for(@puzzle.rules.lexicon)
+fn Game.route_from(self, height: Size, edit graph: Graph, max_height: Size? = none) -> List<Rung>? {
+  proved require height < @rungs.size and identical(graph.rules, @puzzle.rules)
 
-  search.shortest_ladder(@puzzle.rules, @rungs[height], @puzzle.target(), edit cache, max_height)
+  search.shortest_ladder(edit graph, @rungs[height], @puzzle.target(), max_height)
 }
 
 // Takes back as few rungs as it can, and then takes the shortest way.
@@ -219,10 +214,12 @@ pub fn Game.hint(self) -> Hint {
     ladder.is_dead_end(@puzzle.rules, @rungs[height], @puzzle.target())
   }
 
-  var cache = LinkCache(@puzzle.rules.lexicon)
-  if @route_from(@height(), edit cache) is some(route) { return Hint { undo: 0, route } }
+  var graph = Graph(@puzzle.rules)
+  if @route_from(@height(), edit graph) is some(route) { return Hint { undo: 0, route } }
 
-  // Every rung above a dead end is one too, so bisect for the highest that isn't.
+  // Every rung above a dead end is one too, so look for the highest that isn't. Most dead ends are
+  // only a few rungs deep, and a search from a live rung can be long. So come down from the top in
+  // strides that double, but never past the middle of the rungs that are still in doubt.
   proof ladder.ladder_counts(@puzzle.rules, @puzzle.solution, 0)
   var live: Size = 0, dead = @height(), route = @puzzle.solution
   while dead - live > 1 {
@@ -232,11 +229,9 @@ pub fn Game.hint(self) -> Hint {
     // The other end of the range is always a rung that has been shown to be a dead end.
     invariant ladder.is_dead_end(@puzzle.rules, @rungs[dead], @puzzle.target())
 
-    // Most dead ends are only a few rungs deep, and a search from a live rung can be long. So come
-    // down from the top in strides that double, and never below halfway.
     stride = max(@height() - dead, 1)
     middle = max(dead - stride, (live + dead) / 2)
-    if @route_from(middle, edit cache) is some(found) {
+    if @route_from(middle, edit graph) is some(found) {
       live = middle
       route = found
     } else {
@@ -292,7 +287,7 @@ pub fn Game.retreat_for_par(self, advice: Hint) -> Retreat? {
 
   // Once a rung has lost par, so has every rung above it, so bisect for the highest that hasn't.
   proof ladder.ladder_counts(@puzzle.rules, @puzzle.solution, par + 1)
-  var kept: Size = 0, lost = min(hinted, par + 1), cache = LinkCache(@puzzle.rules.lexicon)
+  var kept: Size = 0, lost = min(hinted, par + 1), graph = Graph(@puzzle.rules)
   while lost - kept > 1 {
     invariant kept < lost <= min(hinted, par + 1)
 
@@ -300,7 +295,7 @@ pub fn Game.retreat_for_par(self, advice: Hint) -> Retreat? {
     invariant can_make_par(self, kept) and not can_make_par(self, lost)
 
     middle = (kept + lost) / 2
-    if @route_from(middle, edit cache, max_height: par - middle) is none {
+    if @route_from(middle, edit graph, max_height: par - middle) is none {
       lost = middle
     } else {
       kept = middle

@@ -4,9 +4,9 @@ part proofs/puzzle
 
 import random
 import ./ducks { Flock }
+import ./graph { Graph }
 import ./ladder { Rules, Rung }
 import ./lexicon { Lexicon, WordId }
-import ./link_cache { LinkCache }
 import ./search { Search }
 import ./slips { Slip }
 
@@ -135,13 +135,13 @@ fn best_draft(rules: Rules, flock: Flock, par: Par, edit rng: random.Rng) -> Dra
 
   rng.shuffle(edit starts)
 
-  var best: Draft? = none, visited = 0, cache = LinkCache(rules.lexicon)
+  var best: Draft? = none, visited = 0, graph = Graph(rules)
   for at, word in starts {
     invariant if best is none {
       every tried in starts[..at] { is_lonely(rules.lexicon, tried) }
     }
 
-    explored = Search.up_to(rules, word, flock, par, edit cache)
+    explored = Search.up_to(edit graph, word, flock, par)
     start = Rung { word: rules.lexicon.words[word], flock }
     found = draft(rules, start, explored, edit rng) else {
       proof stuck_word_is_lonely(rules, explored.layers, word, flock)

@@ -2,10 +2,11 @@
 // climbs each one before a player hears of it.
 part proofs/search
 
+import arrays
 import ./ducks { Flock, Room }
+import ./graph { Graph }
 import ./ladder { Rules, Rung }
 import ./lexicon { WordId }
-import ./link_cache { LinkCache }
 import ./slips { Slip }
 
 // A set of flocks, with a bit for each. A word is then visited once for all of its flocks.
@@ -68,60 +69,48 @@ pub fn Search.new(word: WordId, flock: Flock) -> Search {
 pub fn Search.depth(self) -> Int { @layers.size - 1 }
 
 // Adds a layer, or returns false if there's nowhere new to go.
-pub fn Search.deepen(edit self, rules: Rules, edit cache: LinkCache) -> Bool {
-  proved require is_explored(rules, @layers, @layers.size - 1)
-  proved require is_traceable(rules, @layers)
-  proved require cache.is_for(rules.lexicon)
+pub fn Search.deepen(edit self, edit graph: Graph) -> Bool {
+  proved require is_explored(graph.rules, @layers, @layers.size - 1)
+  proved require is_traceable(graph.rules, @layers)
   claim never panics
-  claim cache.is_for(rules.lexicon)
-  claim is_explored(rules, @layers, old @layers.size) and is_traceable(rules, @layers)
+  claim is_explored(graph.rules, @layers, old @layers.size) and is_traceable(graph.rules, @layers)
   claim @layers.size == old @layers.size + if result { 1 } else { 0 }
   claim if result { not @layers[@layers.size - 1].is_empty() }
   claim every depth in 0..old @layers.size { identical(@layers[depth], (old @layers)[depth]) }
 
-  layer = next_layer(rules, @layers[@depth()], edit @seen, edit cache)
+  layer = next_layer(edit graph, @layers[@depth()], edit @seen)
   if layer.is_empty() { return false }
   @layers.push(layer)
   true
 }
 
 // Searches from this word and flock to this depth, or until there's nowhere new to go.
-pub fn Search.up_to(
-  rules: Rules,
-  word: WordId,
-  flock: Flock,
-  depth: Int,
-  edit cache: LinkCache,
-) -> Search {
-  proved require word < rules.lexicon.words.size
-  proved require cache.is_for(rules.lexicon)
+pub fn Search.up_to(edit graph: Graph, word: WordId, flock: Flock, depth: Int) -> Search {
+  proved require word < graph.rules.lexicon.words.size
   claim never panics
-  claim cache.is_for(rules.lexicon)
-  claim is_traceable(rules, result.layers)
+  claim is_traceable(graph.rules, result.layers)
   claim holds_only(result.layers[0], word, flock) and result.depth() <= max(depth, 0)
-  claim is_explored(rules, result.layers, result.depth())
-  claim if depth > 0 { is_explored(rules, result.layers, 1) }
+  claim is_explored(graph.rules, result.layers, result.depth())
+  claim if depth > 0 { is_explored(graph.rules, result.layers, 1) }
 
   var search = Search.new(word, flock)
   while search.depth() < depth {
-    if not search.deepen(rules, edit cache) { break }
+    if not search.deepen(edit graph) { break }
   }
 
   search
 }
 
 // Returns all that's one rung from the last layer and hasn't been seen, and marks it as seen.
-fn next_layer(rules: Rules, last: Layer, edit seen: Layer, edit cache: LinkCache) -> Layer {
-  proved require is_tidy(rules, last)
-  proved require cache.is_for(rules.lexicon)
-  claim cache.is_for(rules.lexicon)
-  claim is_tidy(rules, result) and comes_from(rules, last, result)
+fn next_layer(edit graph: Graph, last: Layer, edit seen: Layer) -> Layer {
+  proved require is_tidy(graph.rules, last)
+  claim is_tidy(graph.rules, result) and comes_from(graph.rules, last, result)
   claim is_split(seen, old seen, result)
-  claim leads_into(rules, last, seen)
+  claim leads_into(graph.rules, last, seen)
 
   var layer = Layer()
   for word, flocks in last {
-    invariant is_tidy(rules, layer) and comes_from(rules, last, layer)
+    invariant is_tidy(graph.rules, layer) and comes_from(graph.rules, last, layer)
 
     // The new layer is just what has been seen since the loop began.
     invariant is_split(seen, old seen, layer)
@@ -129,45 +118,39 @@ fn next_layer(rules: Rules, last: Layer, edit seen: Layer, edit cache: LinkCache
     invariant every from: WordId, before: Flock, to: WordId, after: Flock {
       if holds(last, from, before)
           and not _rest.has(from)
-          and is_move(rules, from, before, to, after) {
+          and is_move(graph.rules, from, before, to, after) {
         holds(seen, to, after)
       }
     }
 
-    visit(rules, word, flocks, edit seen, edit layer, edit cache)
+    visit(edit graph, word, flocks, edit seen, edit layer)
   }
 
   layer
 }
 
 // Takes every slip from this word, with each of these flocks.
-fn visit(
-  rules: Rules,
-  word: WordId,
-  flocks: Flocks,
-  edit seen: Layer,
-  edit layer: Layer,
-  edit cache: LinkCache,
-) {
-  proved require word < rules.lexicon.words.size and is_tidy(rules, layer)
-  proved require cache.is_for(rules.lexicon)
-  claim cache.is_for(rules.lexicon)
-  claim is_tidy(rules, layer)
+fn visit(edit graph: Graph, word: WordId, flocks: Flocks, edit seen: Layer, edit layer: Layer) {
+  proved require word < graph.rules.lexicon.words.size and is_tidy(graph.rules, layer)
+  claim is_tidy(graph.rules, layer)
   claim every to: WordId, next: Flock {
     holds(seen, to, next)
-      == (holds(old seen, to, next) or is_move_from(rules, word, flocks, to, next))
+      == (holds(old seen, to, next) or is_move_from(graph.rules, word, flocks, to, next))
   }
 
   claim gains_alike(old seen, seen, old layer, layer)
 
   before = members(flocks)
-  after = Slip.all.map(slip => flocks_after(rules.room, slip, before))
-  cache.add(rules.lexicon, word)
-  links = cache.links(word)
-  prove every slip: Slip { after[Int(slip)] == flocks_after(rules.room, slip, before) }
+  after = arrays.map(Slip.all, slip => flocks_after(graph.rules.room, slip, before))
+  links = graph.links(word).value
+  prove every slip: Slip {
+    after[Int(slip)] == flocks_after(graph.rules.room, slip, before)
+  }
+
   prove every link in links {
     every next: Flock {
-      has_flock(after[Int(link.slip)], next) == is_move_from(rules, word, flocks, link.to, next)
+      has_flock(after[Int(link.slip)], next)
+        == is_move_from(graph.rules, word, flocks, link.to, next)
     }
   }
 
@@ -175,11 +158,12 @@ fn visit(
     invariant every to: WordId, next: Flock {
       holds(seen, to, next)
         == (holds(old seen, to, next)
-          or (is_move_from(rules, word, flocks, to, next) and any i in 0..at { links[i].to == to }))
+          or (is_move_from(graph.rules, word, flocks, to, next)
+            and any i in 0..at { links[i].to == to }))
     }
 
     invariant gains_alike(old seen, seen, old layer, layer)
-    invariant is_tidy(rules, layer)
+    invariant is_tidy(graph.rules, layer)
 
     admit(link.to, after[Int(link.slip)], edit seen, edit layer)
   }
@@ -213,7 +197,8 @@ fn Search.reaches(self, depth: Int, word: WordId, flock: Flock) -> Bool {
   @layers[depth].get(word) is some(flocks) and flocks & only(flock) != 0
 }
 
-// Returns a word and a flock in the layer before `depth` that lead to these.
+// Returns a word and a flock in the layer before `depth` that lead to these. It goes straight to
+// the lexicon for links, since tracing a ladder back needs only one word's for each rung.
 fn Search.source(self, rules: Rules, depth: Int, word: WordId, flock: Flock) -> (WordId, Flock) {
   proved require 1 <= depth < @layers.size
     and is_reached_from(rules, @layers[depth - 1], word, flock)
@@ -281,44 +266,36 @@ pub fn Search.words_to(self, rules: Rules, depth: Int, word: WordId, flock: Floc
   words.reversed()
 }
 
-fn shortest_words(
-  rules: Rules,
-  from: Rung,
-  to: Rung,
-  max_height: Size?,
-  edit cache: LinkCache,
-) -> List<Text>? {
-  proved require cache.is_for(rules.lexicon)
-  claim cache.is_for(rules.lexicon)
-  claim if result is some(words) { ladder.leads(rules, from, words, to) }
-  claim if result is some(words) { ladder.takes_at_least(rules, from, to, words.size) }
+fn shortest_words(edit graph: Graph, from: Rung, to: Rung, max_height: Size?) -> List<Text>? {
+  claim if result is some(words) { ladder.leads(graph.rules, from, words, to) }
+  claim if result is some(words) { ladder.takes_at_least(graph.rules, from, to, words.size) }
   claim if result is some(words) and max_height is some(most) { words.size <= most }
-  claim if result is none { is_beyond(rules, from, to, max_height) }
+  claim if result is none { is_beyond(graph.rules, from, to, max_height) }
 
-  target = try rules.lexicon.find(to.word)
-  start = try rules.lexicon.find(from.word)
+  target = try graph.rules.lexicon.find(to.word)
+  start = try graph.rules.lexicon.find(from.word)
   var search = Search.new(start, from.flock)
   while not search.reaches(search.depth(), target, to.flock) {
     invariant not is_within(search.layers, search.depth() - 1, target, to.flock)
     invariant if max_height is some(most) { search.depth() <= most }
-    decreases unseen(search.seen, place_count(rules))
+    decreases unseen(search.seen, place_count(graph.rules))
 
     if search.depth() == max_height {
-      proof unreached_is_further(rules, search.layers, from, to, search.depth() + 1)
+      proof unreached_is_further(graph.rules, search.layers, from, to, search.depth() + 1)
       return none
     }
 
     spec earlier = search
-    if not search.deepen(rules, edit cache) {
-      proof unreached_is_dead_end(rules, search.layers, from, to)
+    if not search.deepen(edit graph) {
+      proof unreached_is_dead_end(graph.rules, search.layers, from, to)
       return none
     }
 
-    proof new_layer_leaves_fewer(rules, earlier, search)
+    proof new_layer_leaves_fewer(graph.rules, earlier, search)
   }
 
-  proof unreached_is_further(rules, search.layers, from, to, search.depth())
-  search.words_to(rules, search.depth(), target, to.flock)
+  proof unreached_is_further(graph.rules, search.layers, from, to, search.depth())
+  search.words_to(graph.rules, search.depth(), target, to.flock)
 }
 
 // No ladder joins the rungs within this height, or at all if there's no limit.
@@ -330,24 +307,21 @@ pub spec fn is_beyond(rules: Rules, from: Rung, to: Rung, max_height: Size?) -> 
 // Returns a shortest ladder between the rungs, including both, or none if there isn't one. With
 // `max_height`, it looks only that many rungs ahead.
 pub fn shortest_ladder(
-  rules: Rules,
+  edit graph: Graph,
   from: Rung,
   to: Rung,
-  edit cache: LinkCache,
   max_height: Size? = none,
 ) -> List<Rung>? {
-  proved require ladder.is_sound(rules, from)
-  proved require cache.is_for(rules.lexicon)
+  proved require ladder.is_sound(graph.rules, from)
   claim never panics
   claim terminates
-  claim cache.is_for(rules.lexicon)
-  claim if result is some(rungs) { ladder.joins(rules, rungs, from, to) }
-  claim if result is some(rungs) { ladder.takes_at_least(rules, from, to, rungs.size - 1) }
+  claim if result is some(rungs) { ladder.joins(graph.rules, rungs, from, to) }
+  claim if result is some(rungs) { ladder.takes_at_least(graph.rules, from, to, rungs.size - 1) }
   claim if result is some(rungs) and max_height is some(most) { rungs.size - 1 <= most }
-  claim if result is none { is_beyond(rules, from, to, max_height) }
+  claim if result is none { is_beyond(graph.rules, from, to, max_height) }
 
-  words = try shortest_words(rules, from, to, max_height, edit cache)
-  rungs = rules.climb(from, words) catch _ { panic("the search only takes allowed steps") }
+  words = try shortest_words(edit graph, from, to, max_height)
+  rungs = graph.rules.climb(from, words) catch _ { panic("the search only takes allowed steps") }
   if rungs[rungs.size - 1] != to { panic("the search ends at its target") }
   rungs
 }

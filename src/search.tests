@@ -1,13 +1,12 @@
 import random
 import ./fixtures { small_rules, words_from_pool }
 import ./lexicon { Lexicon }
-import ./link_cache { LinkCache }
 import ./model
 
 fn route(words: Str, from: Rung, to: Rung) -> Text? {
   rules = small_rules(words)
-  var cache = LinkCache(rules.lexicon)
-  rungs = try shortest_ladder(rules, from, to, edit cache)
+  var graph = Graph(rules)
+  rungs = try shortest_ladder(edit graph, from, to)
   rungs.map(rung => "{rung.word} {rung.flock}").join(", ")
 }
 
@@ -32,14 +31,14 @@ test "a ladder is found whenever the model has one, and is as short" (seed: Int,
   distances = model.distances(rules, start.word, start.flock)
 
   word = rules.lexicon.words[rng.below(rules.lexicon.words.size)]
-  var cache = LinkCache(rules.lexicon)
+  var graph = Graph(rules)
   for flock in 0..=room.capacity {
-    found = shortest_ladder(rules, start, Rung { word, flock }, edit cache)
+    found = shortest_ladder(edit graph, start, Rung { word, flock })
     expect found.map(rungs => rungs.size - 1) == distances.get((word, flock))
 
     max_height = rng.below(6)
     is_near = distances.get((word, flock)) is some(distance) and distance <= max_height
-    expect shortest_ladder(rules, start, Rung { word, flock }, edit cache, max_height)
+    expect shortest_ladder(edit graph, start, Rung { word, flock }, max_height)
       == if is_near { found } else { none }
   }
 }
@@ -50,8 +49,8 @@ test "the whole built-in list is searched before a flock is called impossible" {
   rules = Rules { lexicon: Lexicon.built_in(), room: ducks.deal_room(edit rng) }
   routes = model.routes(rules, model.neighbors(rules.lexicon.words), "bet", 8)
   var search = Search.new(rules.lexicon.find("bet") else panic("it's listed"), 8)
-  var cache = LinkCache(rules.lexicon)
-  while search.deepen(rules, edit cache) {}
+  var graph = Graph(rules)
+  while search.deepen(edit graph) {}
 
   var found = Map<(Text, Int), Int>()
   for depth, layer in search.layers {
