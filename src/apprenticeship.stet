@@ -127,6 +127,10 @@ pub fn Apprenticeship.answer(edit self, entry: Str) -> Text {
   proved require @is_playing()
   spec earlier = old @finished
 
+  // The open puzzle is handed every entry but /report, once.
+  claim before Session.answer(_, handed) { handed == entry }
+  claim Session.answer.calls.size == if entry == "/report" { 0 } else { 1 }
+
   // A lesson is counted once, as it ends, and those before it never change.
   claim if @session is none {
     @finished.size == earlier.size + 1 and @finished[..earlier.size] == earlier

@@ -1,6 +1,7 @@
 import cli
 import io
 import system
+import ./apprenticeship { Apprenticeship }
 import ./lexicon { Lexicon }
 import ./mode { Mode }
 import ./options { BadOptions, Options }
@@ -110,7 +111,8 @@ fn answer_lines(edit mode: Mode, edit input: io.Reader) {
 
 // Plays the puzzles in turn, until they're all finished or the player leaves.
 fn play(take mode: Mode) {
-  claim never uses Mode.answer except [answer_lines]
+  claim never uses Session.answer except [answer_lines]
+  claim never uses Apprenticeship.answer except [answer_lines]
 
   // Nothing goes on after a save or a print has failed.
   claim if succeeds { SaveFile.keep never failed and is_all_shown() }

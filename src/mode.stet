@@ -62,8 +62,15 @@ pub fn Mode.answer(edit self, line: [u8]) -> Text {
   entry = session.normalized(line)
   match edit self {
     :single(open, _, _) => open.answer(entry)
-    :lessons(course, _) => course.answer(entry)
+    :lessons(course, _) => answer_lesson(edit course, entry)
   }
+}
+
+// The prover can't follow this call when it's made straight from the match in `Mode.answer`.
+fn answer_lesson(edit course: Apprenticeship, entry: Str) -> Text {
+  proved require course.is_playing()
+
+  course.answer(entry)
 }
 
 // Writes the player's place to the save, if this run has one and it lacks anything.
