@@ -1,12 +1,13 @@
-// These tests run the real main on a simulated machine.
+// These tests, and those in scenes/, run the real main on a simulated machine. The helpers that
+// they share come first, and then the tests of the options.
 import tasks
 import server/scenarios {
   CommandResult, becomes_true, read_file, run_command, set_disk_fault, start_command, write_file,
 }
 
-const seven_words = "cold cord card ward warm word worm"
+pub const seven_words = "cold cord card ward warm word worm"
 
-fn with_tool(scene: fn()) {
+pub fn with_tool(scene: fn()) {
   scenarios.run(
     main,
     autostart: false,
@@ -21,84 +22,39 @@ fn with_tool(scene: fn()) {
   )
 }
 
-test "par's ladder wins the puzzle that's shown, and ends the game" with scenarios {
-  dealt = puzzle.deal(Lexicon.built_in(), 7, 3)
-  words = dealt.solution[1..].map(rung => "{rung.word}\r\n").join("")
-  with_tool(() => {
-    result = run_command("--seed 7 --par 3", input: "{words}/help\n")
-    expect result.exit_code == 0 and result.stderr == ""
-    expect result.stdout.contains("Par is 3 rungs.")
-    expect result.stdout.ends_with("That's par, in 3 rungs.\n\n")
-  })
+// Returns the entries, one on each line.
+pub fn typed(entries: Str) -> Text { entries.words().map(entry => "{entry}\n").join("") }
+
+// What seed 3's puzzle shows for a rung.
+pub fn on_rung(height: Int, word: Str, flock: Int) -> Text {
+  room = "🦆".repeat(flock) + " .".repeat(26 - flock)
+  "[{room}]\nRung {height}: {word} with {flock} ducks. You need GEAR with 15 ducks."
 }
 
-test "seed 3 is the puzzle in README.md, and plays as it says" with scenarios {
-  with_tool(() => {
-    result = run_command("--seed 3", input: "beat\nbear\ngear\n/undo\near\ngear\n")
-    expect result.stdout.starts_with("""
-      ONE LETTER, MORE DUCKS (seed 3)
+pub const no_redo = "There's no rung to put back."
 
-      The charm was GEAR. You said BET. Now there are ducks.
-      Work back to GEAR by changing, adding or dropping one letter at a time, and
-      arrive with exactly the 15 ducks that your master ordered. Par is 4 rungs.
+// Lesson 1 is BET with 8 to GEAR with 15, and lesson 2 is YUCK with 8 to BAND with 18.
+pub const two_lessons = "--lessons 2 --seed 3 --par 4"
 
-      The room holds 26 ducks. The vowels are a, e, i, o and u.
-        changing a vowel for a vowel               brings 3 ducks
-        changing a consonant for a consonant       sends 4 ducks away
-        changing a vowel for a consonant, or back  brings 1 duck
-        adding a vowel                             doubles the flock
-        adding a consonant                         sends 1 duck away
-        dropping a vowel                           sends 3 ducks away
-        dropping a consonant                       brings 4 ducks
-      """)
-    expect result.stdout.contains("Rung 3: GEAR with 8 ducks. You need GEAR with 15 ducks.")
-    expect result.stdout.ends_with("""
-      GEAR with 15 ducks! The charm takes hold, just as your master opens the door.
-      Your ladder: BET 8 > BEAT 16 > BEAR 12 > EAR 16 > GEAR 15
-      That's par, in 4 rungs.\n\n
-      """)
-  })
+pub const final_report = """
+  Apprenticeship: --lessons 2 --seed 3 --par 4
+  Lesson 1: BET to GEAR, par 4, won in 4, hints 1, marks 8
+  Lesson 2: YUCK to BAND, par 5, given up, hints 0, marks 0
+  Total: 8 of 20\n
+  """
+
+pub fn resume(entries: Str) -> Text {
+  result = run_command("--save place", input: typed(entries))
+  expect result.exit_code == 0 and result.stderr == ""
+  result.stdout
 }
 
-test "a hint that would finish over par says how far back par is" with scenarios {
-  with_tool(() => {
-    expect run_command("--seed 3", input: "beat\nbear\n/hint\n").stdout
-      .ends_with("You can finish in 2 rungs. First say EAR, for 16 ducks.\"\n\n")
-    expect run_command("--seed 3", input: "beat\nbear\ngear\near\n/hint\n").stdout.ends_with("""
-      The eldest duck mutters: "You can finish in 5 rungs. First say BEAR, for 11 ducks."
-      For par, undo 2 rungs, to BEAR with 12 ducks.\n\n
-      """)
-  })
-}
+pub fn saved_text() -> Text { read_file("place") else panic("there's a save") }
 
-test "each line is answered before the next is typed" with scenarios {
-  with_tool(() => {
-    process = start_command("--seed 1")
-    expect becomes_true(1s, () => process.stdout().contains("Rung 0"))
-    process.type_text("/help\n")
-    expect becomes_true(1s, () => process.stdout().contains("/quit"))
-    process.type_text("/quit\n")
-    expect process.wait_for_exit(1s) == 0
-  })
-}
-
-test "a win, /solve and /quit each end the run while the input is still open" with scenarios {
-  last_lines = each("beat\nbear\near\ngear\n", "/solve\n", " /QUIT\r\n")
-  with_tool(() => {
-    process = start_command("--seed 3")
-    process.type_text("{last_lines}/help\n")
-    expect process.wait_for_exit(1s) == 0
-    expect not process.stdout().contains("/restart")
-  })
-}
-
-test "a line needn't be UTF-8, and the last needn't end with a newline" with scenarios {
-  with_tool(() => {
-    result = run_command("--seed 3", input: concat(["be", [0xff], "at\nbeat"]))
-    expect result.exit_code == 0
-    expect result.stdout.contains("\n\nThat word isn't in the spellbook.\n\n")
-    expect result.stdout.ends_with("{on_rung(1, "BEAT", 16)}\n\n")
-  })
+// What a resume shows after its opening, which has to end on this rung.
+pub fn after_opening(rung: Str) -> Text {
+  (_, some(rest)) = resume("").cut_text("{rung}\n\n") else panic("it opens on {rung}")
+  "{rest}"
 }
 
 test "the seed that's printed deals the same puzzle again" with scenarios {
@@ -148,150 +104,6 @@ test "a bad option is refused" with scenarios {
   })
 }
 
-// Lesson 1 is BET with 8 to GEAR with 15, and lesson 2 is YUCK with 8 to BAND with 18.
-const two_lessons = "--lessons 2 --seed 3 --par 4"
-
-const final_report = """
-  Apprenticeship: --lessons 2 --seed 3 --par 4
-  Lesson 1: BET to GEAR, par 4, won in 4, hints 1, marks 8
-  Lesson 2: YUCK to BAND, par 5, given up, hints 0, marks 0
-  Total: 8 of 20\n
-  """
-
-// Returns the entries, one on each line.
-fn typed(entries: Str) -> Text { entries.words().map(entry => "{entry}\n").join("") }
-
-test "each lesson is the puzzle that its options deal alone, and ends with its marks"
-    with scenarios {
-  with_tool(() => {
-    first = typed("beat bear gear /hint /undo ear gear")
-    alone = run_command("--seed 3", input: first).stdout
-    expect alone.contains("for 12 ducks.\"\nFor par, undo 1 rung, to BEAR with 12 ducks.\n")
-    expect run_command(two_lessons, input: "{first}/solve\n") == CommandResult {
-      stdout: "Lesson 1 of 2. Marks so far: 0.\n"
-        + alone
-        + "Lesson 1 earns 8 of 10 marks.\n\n"
-        + "Lesson 2 of 2. Marks so far: 8.\n"
-        + run_command("--seed 4 --par 5", input: "/solve\n").stdout
-        + "Lesson 2 earns 0 of 10 marks.\n\n"
-        + final_report,
-    }
-  })
-}
-
-test "rungs over par and hints cost marks, in their own lesson only" with scenarios {
-  (before, earned) = each(("", 8), ("/hint /hint /hint /hint /hint /restart", 1))
-  with_tool(() => {
-    input = typed("{before} bee bet beet beat bear gear buck back bank ban band")
-    screen = run_command(two_lessons, input: input).stdout
-    expect screen.contains("Lesson 1 earns {earned} of 10 marks.")
-    expect screen.contains("Lesson 2 earns 10 of 10 marks.")
-    expect screen.contains("Lesson 1: BET to GEAR, par 4, won in 6, hints ")
-    expect screen.ends_with("won in 5, hints 0, marks 10\nTotal: {earned + 10} of 20\n")
-  })
-}
-
-test "the first lesson has par 2 by default, and the next has 3" with scenarios {
-  with_tool(() => {
-    screen = run_command("--lessons 2 --seed 3", input: "/solve\n").stdout
-    (first, some(second)) = screen.cut_text("Lesson 2 of 2.") else panic("lesson 2 opens")
-    expect first.contains("Par is 2 rungs.") and second.contains("Par is 3 rungs.")
-    expect first.contains("BET with 8 ducks. You need BEST with 17 ducks.")
-    expect second.contains("YUCK with 8 ducks. You need PACK with 5 ducks.")
-  })
-}
-
-test "each lesson gives its own warning, and is marked against the par that it got" with scenarios {
-  with_tool(() => {
-    result = run_command("--lessons 2 --seed 1 --words pair", input: "cot\n")
-    expect result.stdout.contains("Lesson 1 earns 10 of 10 marks.")
-    expect result.stderr
-      == run_command("--seed 1 --par 2 --words pair").stderr
-        + run_command("--seed 2 --par 3 --words pair").stderr
-    expect result.stderr.starts_with("ducks: found no puzzle with par 2, so this one has par 1\n")
-  })
-}
-
-test "on the built-in list, only a late lesson has its par lowered" with scenarios {
-  set_time_limit(120s)
-  with_tool(() => {
-    result = run_command("--lessons 12 --seed 316", input: "/solve\n".repeat(12))
-    expect result.stderr == "ducks: found no puzzle with par 13, so this one has par 12\n"
-    expect result.stdout.ends_with(
-      "Lesson 12: FLY to MESH, par 12, given up, hints 0, marks 0\nTotal: 0 of 120\n"
-    )
-  })
-}
-
-test "the seeds of lessons count up through zero" with scenarios {
-  with_tool(() => {
-    screen = run_command("--lessons 2 --seed -1", input: typed("/solve /solve")).stdout
-    expect screen.lines().filter(line => line.starts_with("ONE LETTER"))
-      == ["ONE LETTER, MORE DUCKS (seed -1)", "ONE LETTER, MORE DUCKS (seed 0)"]
-    expect screen.ends_with("""
-      Apprenticeship: --lessons 2 --seed -1 --par 2
-      Lesson 1: SAID to PAID, par 2, given up, hints 0, marks 0
-      Lesson 2: WAVY to WAD, par 3, given up, hints 0, marks 0
-      Total: 0 of 20\n
-      """)
-  })
-}
-
-test "a bare slash, or a command with more after it, is no command and is free" with scenarios {
-  with_tool(() => {
-    screen = run_command("--lessons 1 --seed 3", input: "/\n/hint now\n/solve\n").stdout
-    expect screen.contains("There's no such command. Try /help.\n\n".repeat(2))
-    expect screen.contains("\nLesson 1: BET to BEST, par 2, given up, hints 0, marks 0\n")
-  })
-}
-
-test "/quit and the end of input leave a lesson unmarked" with scenarios {
-  input = each("beat\n", "beat\n/quit\n/solve\n")
-  with_tool(() => {
-    result = run_command(two_lessons, input: input)
-    expect result.exit_code == 0 and not result.stdout.contains("earns")
-    expect not result.stdout.contains("Lesson 2")
-  })
-}
-
-test "lessons that can't all be dealt are refused before any opening" with scenarios {
-  arguments = each(
-    "--lessons 0",
-    "--lessons 13",
-    "--lessons 2 --seed 9223372036854775807",
-    "--lessons 12 --seed 9223372036854775797",
-    "--lessons 2 --par 9223372036854775807",
-    "--lessons 2 --words apart",
-  )
-  with_tool(() => {
-    result = run_command(arguments)
-    expect result.exit_code == 2 and result.stdout == "" and result.stderr.starts_with("ducks: ")
-  })
-}
-
-test "the last lesson may have the largest seed and par" with scenarios {
-  with_tool(() => {
-    first = Int.max_value() - 11
-    arguments = "--lessons 12 --seed {first} --par {first} --words pair"
-    result = run_command(arguments, input: "/solve\n".repeat(12))
-    expect result.exit_code == 0 and result.stdout.contains("(seed {Int.max_value()})")
-    expect result.stdout.contains("Lesson 12 earns 0 of 10 marks.")
-  })
-}
-
-test "/report gives the options as they were asked for, and only finished lessons" with scenarios {
-  with_tool(() => {
-    options = "Apprenticeship: --lessons 1 --seed 1 --par 2 --words pair"
-    screen = run_command("--lessons 1 --seed 1 --words pair", input: "/report\ncot\n").stdout
-    expect screen.contains("\n\n{options}\nTotal: 0 of 0\n\n")
-    expect screen.ends_with("""
-      {options}
-      Lesson 1: CAT to COT, par 1, won in 1, hints 0, marks 10
-      Total: 10 of 10\n
-      """)
-  })
-}
-
 test "every lesson has /report, however it's typed, and even after a resume" with scenarios {
   lines = " /REPORT\nreport\n/help\n"
   with_tool(() => {
@@ -302,123 +114,6 @@ test "every lesson has /report, however it's typed, and even after a resume" wit
     }
   })
 }
-
-test "the report's options deal the same lessons, if the seed was random" with scenarios {
-  with_tool(() => {
-    first = run_command("--lessons 2", input: "/solve\n/solve\n").stdout
-    (_, some(report)) = first.cut_text("Apprenticeship: ") else panic("there's a report")
-    expect run_command(report.lines()[0], input: "/solve\n/solve\n").stdout == first
-  })
-}
-
-test "the report names a list so that a shell can read it back" with scenarios {
-  (name, pasted) = each(
-    ("my words", "'my words'"),
-    ("bob's list", `'bob'\''s list'`),
-    ("-x", "./-x"),
-    ("-a b", "'./-a b'"),
-    ("tmp/mine.txt", "tmp/mine.txt"),
-    ("My_2-b", "My_2-b"),
-    ("a+b", "'a+b'"),
-    ("café", "'café'"),
-  )
-  with_tool(() => {
-    write_file(name, seven_words)
-    options = "--lessons 2 --seed 3 --par 2 --words {pasted}"
-    screen = run_command("--lessons 2 --seed 3 \"--words={name}\"", input: "/report\n").stdout
-    expect screen.ends_with("\n\nApprenticeship: {options}\nTotal: 0 of 0\n\n")
-    expect run_command(options, input: "/report\n").stdout == screen
-  })
-}
-
-// Returns the answers to these lines, which are typed after the entries in seed 3's puzzle.
-fn answers_after(entries: Str, lines: Str) -> List<Text> {
-  before = run_command("--seed 3", input: typed(entries)).stdout
-  screen = run_command("--seed 3", input: typed(entries) + lines).stdout
-  answers = screen.strip_prefix(before) else panic("the same lines get the same answers")
-  answers.trim_suffix("\n\n").split_text("\n\n").map(answer => "{answer}")
-}
-
-// What seed 3's puzzle shows for a rung.
-fn on_rung(height: Int, word: Str, flock: Int) -> Text {
-  room = "🦆".repeat(flock) + " .".repeat(26 - flock)
-  "[{room}]\nRung {height}: {word} with {flock} ducks. You need GEAR with 15 ducks."
-}
-
-const no_redo = "There's no rung to put back."
-
-test "a pasted word or command may have a no-break or wide space beside it" with scenarios {
-  with_tool(() => {
-    answers = answers_after("", "beat\u{a0}\n\u{3000}/undo\n\u{a0}\nbe\u{a0}at\n")
-    expect answers[0].ends_with(on_rung(1, "BEAT", 16))
-    expect answers[1..]
-      == [on_rung(0, "BET", 8), on_rung(0, "BET", 8), "That word isn't in the spellbook."]
-  })
-}
-
-test "each /redo puts back one undone rung, and shows only where I am" with scenarios {
-  with_tool(() => {
-    expect answers_after("beat bear gear /undo /undo", typed("/redo /redo /redo"))
-      == [on_rung(2, "BEAR", 12), on_rung(3, "GEAR", 8), no_redo]
-  })
-}
-
-test "/redo reverses a whole /restart, and then the /undo before it" with scenarios {
-  with_tool(() => {
-    answers = answers_after("beat bear ear /undo /restart", typed("/redo /redo gear"))
-    expect answers[..2] == [on_rung(2, "BEAR", 12), on_rung(3, "EAR", 16)]
-    expect answers[2].ends_with("That's par, in 4 rungs.")
-  })
-}
-
-test "rungs that were put back together can be undone one at a time" with scenarios {
-  with_tool(() => {
-    expect answers_after("beat bear /restart /redo", typed("/undo /redo /redo"))
-      == [on_rung(1, "BEAT", 16), on_rung(2, "BEAR", 12), no_redo]
-  })
-}
-
-test "/redo passes over an /undo or /restart that took nothing" with scenarios {
-  with_tool(() => {
-    expect answers_after("", "/redo\n") == [no_redo]
-    expect answers_after("/redo beat /undo /undo /restart", typed("/redo /redo"))
-      == [on_rung(1, "BEAT", 16), no_redo]
-  })
-}
-
-test "refused words, blank lines and other commands leave /redo its rungs" with scenarios {
-  with_tool(() => {
-    expect answers_after("beat bear /undo", "zzz\n\n/moves\n/hint\nredo\n/redo\n")[4..] == [
-      "That's more than one letter from BEAT. For the command, type /redo.",
-      on_rung(2, "BEAR", 12),
-    ]
-  })
-}
-
-test "an accepted word leaves nothing to put back, even if it was taken back" with scenarios {
-  with_tool(() => {
-    expect answers_after("beat bear /restart beet", typed("/redo /ladder"))
-      == [no_redo, "BET 8 > BEET 16"]
-    expect answers_after("beat bear /undo /undo beat", "/redo\n") == [no_redo]
-  })
-}
-
-test "/redo costs no marks, and doesn't reach into an earlier lesson" with scenarios {
-  with_tool(() => {
-    input = typed("beat bear ear /restart /redo gear buck /undo /solve /redo")
-    screen = run_command("--lessons 3 --seed 3 --par 4", input: input).stdout
-    expect screen.contains("Lesson 1 earns 10 of 10 marks.") and screen.contains("Rung 1: BUCK")
-    expect screen.contains("Lesson 3 of 3.") and screen.ends_with("\n\n{no_redo}\n\n")
-  })
-}
-
-fn resume(entries: Str) -> Text {
-  result = run_command("--save place", input: typed(entries))
-  expect result.exit_code == 0 and result.stderr == ""
-  result.stdout
-}
-
-fn saved_text() -> Text { read_file("place") else panic("there's a save") }
 
 test "a killed apprenticeship resumes with its ladder, hints and marks" with scenarios {
   with_tool(() => {
@@ -664,12 +359,6 @@ test "however two runs overlap, each hint that was given is counted" with scenar
     given = answers.sum(screen => screen.count("The eldest duck mutters"))
     expect given > 0 and run_command(command, input: "/solve\n").stdout.contains("hints {given},")
   })
-}
-
-// What a resume shows after its opening, which has to end on this rung.
-fn after_opening(rung: Str) -> Text {
-  (_, some(rest)) = resume("").cut_text("{rung}\n\n") else panic("it opens on {rung}")
-  "{rest}"
 }
 
 // What /hint prints in seed 3's puzzle, if there's no need to go back.
