@@ -1,5 +1,5 @@
 import json
-import ./fixtures { words_from_pool }
+import ./fixtures { dealable_lexicon }
 import ./ladder { Rung }
 import ./plan { LessonCount }
 
@@ -32,7 +32,7 @@ test "resuming before every line changes no answer, and the total is the model's
   left_out: u16,
   actions: List<Action>,
 ) {
-  fresh = begin(3, seed, 1, Lexicon.parse("cot {words_from_pool(left_out)}"))
+  fresh = begin(3, seed, 1, dealable_lexicon(left_out))
   var steady = copy fresh, progress = fresh.progress(), total = 0, hints = 0
   for action in actions {
     if steady.is_complete() { break }

@@ -40,3 +40,9 @@ pub fn words_from_pool(left_out: u16) -> Text {
 
   words
 }
+
+// Some of the pool's words, from which a puzzle can always be dealt. A deal needs two words that
+// are one edit apart, so "cot" is always there beside "cat".
+pub fn dealable_words(left_out: u16) -> Text { "cot {words_from_pool(left_out)}" }
+
+pub fn dealable_lexicon(left_out: u16) -> Lexicon { Lexicon.parse(dealable_words(left_out)) }

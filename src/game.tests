@@ -1,4 +1,4 @@
-import ./fixtures { small_game, words_from_pool }
+import ./fixtures { dealable_lexicon, small_game }
 import ./lexicon { Lexicon }
 import ./model
 
@@ -28,7 +28,7 @@ type Action = say(pick: u8) | say_neighbor(pick: u8) | undo
 
 // Plays the actions, and checks each word's outcome against the model.
 fn played(seed: Int, left_out: u16, actions: [Action]) -> Game {
-  var game = Game.new(puzzle.deal(Lexicon.parse("cot {words_from_pool(left_out)}"), seed, 4))
+  var game = Game.new(puzzle.deal(dealable_lexicon(left_out), seed, 4))
   rules = game.puzzle.rules
   words = rules.lexicon.words
   for action in actions {

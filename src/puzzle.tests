@@ -1,11 +1,11 @@
-import ./fixtures { words_from_pool }
+import ./fixtures { dealable_lexicon, dealable_words }
 import ./model
 import ./story
 
 type SmallPar = Int where 1 <= it <= 12
 
 test "par is the model's shortest ladder" (seed: Int, left_out: u16, par: SmallPar) {
-  puzzle = deal(Lexicon.parse("cot {words_from_pool(left_out)}"), seed, par)
+  puzzle = deal(dealable_lexicon(left_out), seed, par)
   start = puzzle.start()
   target = puzzle.target()
   distances = model.distances(puzzle.rules, start.word, start.flock)
@@ -27,7 +27,7 @@ test "a deal is as long as the list allows, and then tricky if it can be" (
   left_out: u16,
   par: SmallPar,
 ) {
-  puzzle = deal(Lexicon.parse("cot {words_from_pool(left_out)}"), seed, par)
+  puzzle = deal(dealable_lexicon(left_out), seed, par)
   start = puzzle.start()
   dealt = model_puzzles(puzzle.rules, start.word, start.flock)[
     (puzzle.target().word, puzzle.target().flock)
@@ -60,7 +60,7 @@ test "the built-in list gives the wanted par, and the obvious ladder is too shor
 }
 
 test "a seed repeats its puzzle, in whatever order the words come" (seed: Int, left_out: u16) {
-  words = "cot {words_from_pool(left_out)}"
+  words = dealable_words(left_out)
   first = deal(Lexicon.parse(words), seed, 4)
   second = deal(Lexicon.parse(words.words().list().reversed().join("\n")), seed, 4)
   expect first.solution == second.solution and first.rules.room == second.rules.room

@@ -1,27 +1,30 @@
-// A save from before /redo. Later versions have to go on reading it.
-const first_sample =
+// Later versions have to go on reading each of these saves.
+
+// The first version has no rungs for /redo to put back.
+const save_before_redo =
   `{"plan":{"lessons":2,"seed":3,"par":4},"word_list":{"digest":"ab","is_supplied":false},`
     + `"progress":{"finished":[{"rungs":[{"word":"cat","flock":5},{"word":"cot","flock":9}],`
     + `"target":{"word":"cot","flock":9},"par":1,"hints":1}],"current":{"words":[],"hints":7}}}`
 
-// A save from before a resume showed the latest hint. They have to go on reading this too.
-const second_sample =
-  first_sample.replace(`"hints":7`, `"hints":7,"taken":[[{"word":"bat","flock":6}]]`)
+// The second adds those, but doesn't say whether a resume should repeat a hint.
+const save_before_repeated_hints =
+  save_before_redo.replace(`"hints":7`, `"hints":7,"taken":[[{"word":"bat","flock":6}]]`)
 
-// And this, which is a save as this version writes it.
-const sample = second_sample.replace("]]", `]],"is_just_hinted":true`)
+// The third adds that, and is what's written today.
+const current_save = save_before_repeated_hints.replace("]]", `]],"is_just_hinted":true`)
 
 test "a save from before /redo has nothing to put back" {
-  expect parse(first_sample) == parse(second_sample.replace(`[{"word":"bat","flock":6}]`, ""))
+  expect parse(save_before_redo)
+    == parse(save_before_repeated_hints.replace(`[{"word":"bat","flock":6}]`, ""))
 }
 
 test "an older save has no hint to show again" {
-  expect json.encode(parse(second_sample)) == sample.replace("true", "false")
+  expect json.encode(parse(save_before_repeated_hints)) == current_save.replace("true", "false")
 }
 
 test "a save that lacks any of its bytes is refused" {
-  expect json.encode(parse(sample)) == sample
-  for size in 0..sample.size { expect parse(sample[..size]) fails :not_a_save }
+  expect json.encode(parse(current_save)) == current_save
+  for size in 0..current_save.size { expect parse(current_save[..size]) fails :not_a_save }
 }
 
 test "a save with a number that no run could write is refused" {
@@ -38,5 +41,5 @@ test "a save with a number that no run could write is refused" {
     (`"hints":1`, `"hints":-1`),
     (`"hints":7`, `"hints":72057594037927936`),
   )
-  expect parse(sample.replace(good, bad)) fails :not_a_save
+  expect parse(current_save.replace(good, bad)) fails :not_a_save
 }

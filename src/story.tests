@@ -1,4 +1,4 @@
-import ./fixtures { small_game, small_rules }
+import ./fixtures { dealable_lexicon, small_game, small_rules }
 import ./lexicon { Lexicon }
 import ./puzzle { Puzzle }
 import ./session { Session }
@@ -93,8 +93,7 @@ test "any deal's opening names the place that wins, and the rungs that it takes"
   seed: Int,
   left_out: u16,
 ) {
-  var game =
-    Game.new(puzzle.deal(Lexicon.parse("cot {fixtures.words_from_pool(left_out)}"), seed, 4))
+  var game = Game.new(puzzle.deal(dealable_lexicon(left_out), seed, 4))
   screen = opening(game, seed)
   expect quoted(screen, "You said ", ".").lower_ascii() == game.top().word
   expect screen.contains(effects(game.puzzle.rules.room))
