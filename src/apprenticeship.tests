@@ -1,30 +1,11 @@
 import json
+import ./actions { Action }
 import ./fixtures { dealable_lexicon }
 import ./ladder { Rung }
 import ./plan { LessonCount }
 
 fn begin(lessons: LessonCount, seed: Int, par: Par, lexicon: Lexicon) -> Apprenticeship {
   Apprenticeship.new(Plan.checked(lessons, seed, par) else panic("it's in range"), lexicon, none)
-}
-
-type Action = wander(pick: u8) | follow_hint | undo | redo | command(pick: u8)
-
-const commands: List<Text> = ["/hint", "/undo", "/restart", "/solve", "/report", "/ladder", "zzz"]
-
-fn line_for(action: Action, playing: Game) -> Text {
-  match action {
-    :wander(pick) => {
-      moves = playing.moves()
-      if moves.is_empty() { "" } else { moves[Int(pick) % moves.size].word }
-    }
-    :follow_hint => {
-      hint = playing.hint()
-      if hint.undo > 0 { "/undo" } else { hint.route[1].word }
-    }
-    :undo => "/undo"
-    :redo => "/redo"
-    :command(pick) => commands[Int(pick) % commands.size]
-  }
 }
 
 test "resuming before every line changes no answer, and the total is the model's" (
@@ -38,7 +19,8 @@ test "resuming before every line changes no answer, and the total is the model's
     if steady.is_complete() { break }
     if steady.session is none { steady.open_lesson() }
     playing = (steady.session else panic("a lesson is open")).game
-    line = line_for(action, playing)
+    line = action.line(playing)
+    if line == "/quit" { continue }
 
     var resumed = copy fresh
     resumed.resume(progress)

@@ -1,3 +1,4 @@
+import ./actions { Action }
 import ./fixtures { dealable_lexicon, small_game }
 import ./lexicon { Lexicon }
 import ./model
@@ -24,27 +25,17 @@ test "a hint backs out of a dead end" {
   expect game.hint() == Hint { undo: 3, route: game.puzzle.solution }
 }
 
-type Action = say(pick: u8) | say_neighbor(pick: u8) | undo
-
-// Plays the actions, and checks each word's outcome against the model.
+// Plays the actions that say a word or undo one, and checks each word's outcome against the model.
+// It goes on past a win, and never restarts, so that its ladders grow long.
 fn played(seed: Int, left_out: u16, actions: [Action]) -> Game {
   var game = Game.new(puzzle.deal(dealable_lexicon(left_out), seed, 4))
   rules = game.puzzle.rules
-  words = rules.lexicon.words
   for action in actions {
-    before = game.top()
-    choices = match action {
-      :say(_) => words + ["unlisted"]
-      :say_neighbor(_) => rules.lexicon.links(words.find(before.word) else panic("listed"))
-        .map(link => words[link.to])
-      :undo => {
-        _ = game.undo()
-        continue
-      }
-    }
+    if action is :undo { _ = game.undo() }
+    if action is not :say_move(_) | :say_neighbor(_) | :say_any(_) { continue }
 
-    :say(pick) | :say_neighbor(pick) = action else continue
-    word = choices[Int(pick) % choices.size]
+    before = game.top()
+    word = action.line(game)
     if model.flock_after(rules, before.word, before.flock, word) is some(flock) {
       game.say(word)
       expect game.top() == Rung { word, flock }

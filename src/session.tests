@@ -1,3 +1,4 @@
+import ./actions { Action }
 import ./fixtures { small_game }
 import ./ladder { Rung }
 import ./puzzle { Puzzle }
@@ -80,33 +81,24 @@ test "rungs that are put back count against par" {
     .ends_with("That's 7 rungs, 5 over par.")
 }
 
-type Line = move(pick: u8) | undo | restart | redo | other(pick: u8)
-
-const idle_lines: List<Text> = ["", "dog", "redo", "/moves", "/hint", "/ladder", "/help", "/fly"]
-
 // The model keeps the whole ladder from before each /undo or /restart that took something.
-test "after any play, /redo goes back through the ladders that I had" (lines: List<Line>) {
+test "after any play, /redo goes back through the ladders that I had" (actions: List<Action>) {
   var session = Session.new(small_game()), earlier = List<List<Rung>>()
-  for line in lines {
+  for action in actions {
     if session.stage is not :playing { return }
+    line = action.line(session.game)
+    if line == "/solve" or line == "/quit" { continue }
+
     before = copy session.game.rungs
-    match line {
-      :move(pick) => {
-        moves = session.game.moves()
-        if moves.is_empty() { continue }
-        _ = session.answer(moves[Int(pick) % moves.size].word)
-        earlier.clear()
-      }
-      :undo | :restart => {
-        _ = session.answer(if line is :undo { "/undo" } else { "/restart" })
-        if before.size > 1 { earlier.push(before) }
-      }
-      :redo => {
-        answer = session.answer("/redo")
-        expect (answer == "There's no rung to put back.") == earlier.is_empty()
-        expect session.game.rungs == (earlier.pop() else before)
-      }
-      :other(pick) => _ = session.answer(idle_lines[Int(pick) % idle_lines.size])
+    is_accepted = session.game.moves().any(rung => rung.word == line)
+    answer = session.answer(line)
+    if is_accepted {
+      earlier.clear()
+    } else if line == "/undo" or line == "/restart" {
+      if before.size > 1 { earlier.push(before) }
+    } else if line == "/redo" {
+      expect (answer == "There's no rung to put back.") == earlier.is_empty()
+      expect session.game.rungs == (earlier.pop() else before)
     }
   }
 

@@ -1,11 +1,17 @@
 // What a resume brings back: the player's place, and then the latest hint.
+import json
 import server/scenarios {
   becomes_true, read_file, run_command, set_disk_fault, start_command, write_file,
 }
+import ../actions { Action }
+import ../apprenticeship { Apprenticeship }
+import ../game { Game }
+import ../lexicon { Lexicon }
 import ../main {
   after_opening, final_report, no_redo, on_rung, resume, saved_text, seven_words, two_lessons,
   typed, with_tool,
 }
+import ../save { Save }
 
 // What /hint prints in seed 3's puzzle, if there's no need to go back.
 fn muttered(left: Int, word: Str, flock: Int) -> Text {
@@ -200,32 +206,26 @@ test "whatever fails, I see each hint that I pay for, at once or when I resume" 
   })
 }
 
-type Entry = word(pick: u8) | hint | undo | restart | redo | other(pick: u8)
-type Entries = List<Entry> where it.size <= 12
+type Actions = List<Action> where it.size <= 12
 
-const other_lines: List<Text> = ["", "zzz", "hint", "/moves", "/report", "/quit", "/solve"]
-
-fn Entry.line(self) -> Text {
-  match self {
-    :word(pick) => seven_words.words().list()[Int(pick) % 7]
-    :hint => "/hint"
-    :undo => "/undo"
-    :restart => "/restart"
-    :redo => "/redo"
-    :other(pick) => other_lines[Int(pick) % other_lines.size]
-  }
+// The open lesson's game, as the save has it.
+fn saved_game(words: Str) -> Game {
+  saved = json.decode_saved<Save>(saved_text())
+  var course = Apprenticeship.new(saved.plan, Lexicon.parse(words), none)
+  course.resume(saved.progress)
+  (course.session else panic("a lesson is open")).game
 }
 
 test "after any play, a resume repeats a hint just if no later line changed the lesson" (
   seed: u8,
-  entries: Entries,
+  actions: Actions,
 ) with scenarios {
   set_time_limit(120s)
   command = "--lessons 12 --seed {seed} --words seven --save place"
   with_tool(() => {
     var screen = run_command(command).stdout, owed = ""
-    for entry in entries {
-      played = run_command(command, input: "{entry.line()}\n").stdout
+    for action in actions {
+      played = run_command(command, input: "{action.line(saved_game(seven_words))}\n").stdout
       answer = played.strip_prefix(screen) else panic("every resume opens alike")
       (opening_before, _) = cut_at_hint(screen)
       screen = run_command(command).stdout
@@ -233,7 +233,7 @@ test "after any play, a resume repeats a hint just if no later line changed the 
       // Any other change shows in the opening, as another rung or another lesson.
       (opening, repeated) = cut_at_hint(screen)
       if opening != opening_before { owed = "" }
-      if entry is :hint { owed = answer }
+      if action is :hint { owed = answer }
       expect repeated == owed
     }
   })
