@@ -1,4 +1,4 @@
-"""Helps scripts to time hints in the built program, $PROGRAM, on a list of 500,000 entries."""
+"""Helps scripts to play the built program, $PROGRAM, and to time hints on a list of 500,000 entries."""
 import os
 import random
 import signal
@@ -20,6 +20,12 @@ def write_list():
     with open("large", "w") as file:
         for _ in range(500_000):
             print("".join(rng.choices("etaoinshrdlucm", k=rng.randint(3, 10))), file=file)
+
+
+def play(options, lines):
+    """Returns all that a run prints for these lines, and fails the script unless it exits with 0."""
+    command = [os.environ["PROGRAM"], *options.split()]
+    return subprocess.check_output(command, input="".join(f"{line}\n" for line in lines), text=True)
 
 
 class Game(subprocess.Popen):
