@@ -32,7 +32,8 @@ These are the rules that neither SPEC.md nor README.md gives.
   fails, it takes a plain one, with no warning.
 - Only the rungs on the ladder count against par, so those that were taken back don't, unless
   they're put back. A win says how many hints were taken.
-- Any Unicode white space at either end of a typed line is ignored. A blank line shows where you are.
+- Any Unicode white space at either end of a typed line is ignored. A blank line shows where you
+  are.
 - Commands begin with a slash, so `hint`, `undo` and `redo` can be rungs. If a command's name is
   refused as a word, the refusal says how to type the command.
 - A run exits with 0 when its puzzle or its last lesson ends, and after `/quit` or the end of input.
@@ -46,9 +47,9 @@ These are the rules that neither SPEC.md nor README.md gives.
   what it earned. `/quit` and the end of input leave it unfinished.
 - The report has a line for each finished lesson, and the total, out of 10 for each of those. It
   names a supplied list as this run was given it, even if the save began under another name.
-- In the report, a list's name that begins with `-` gets `./` in front. Then it's bare if it has only
-  ASCII letters, digits, `_`, `.`, `/` and `-`. Any other goes in single quotes, byte for byte, with
-  each `'` written as `'\''`.
+- In the report, a list's name that begins with `-` gets `./` in front. Then it's bare if it has
+  only ASCII letters, digits, `_`, `.`, `/` and `-`. Any other goes in single quotes, byte for byte,
+  with each `'` written as `'\''`.
 
 ### A saved place
 - Nothing is written without `--save`. A new save needs `--lessons`, and is written before the first
@@ -56,13 +57,13 @@ These are the rules that neither SPEC.md nor README.md gives.
 - Each change is saved before its answer is printed, so a change that can't be saved gets no answer.
   A line that changes nothing writes nothing.
 - A run is stopped when it has a change to save, and the file holds something other than what that
-  run last read or wrote.
+  run last read or wrote. That counts as a change that can't be saved.
 - Resuming prints the open lesson's line, any warning and its opening, on the top rung. A finished
   apprenticeship prints only its report.
 - A save from an older version resumes. If it doesn't record rungs to put back or a hint to repeat,
   there are none.
 - On resuming, `--lessons`, `--seed` and `--par` may be left out, and are refused if they differ
   from how it began. A list's name, order, case, repeats and skipped entries don't matter.
-- A save is refused if it's empty or not a save, if any lesson's ladder breaks the rules or goes on
-  past a win, or if `/redo` would put back rungs that break the rules or win. Every refusal gives its
-  reason on standard error and exits with 2.
+- A save is damaged if it's empty, cut short or not a save, if any lesson's ladder breaks the rules
+  or goes on past a win, or if `/redo` would put back rungs that break the rules or win. Whenever a
+  save is refused, the run gives its reason on standard error and exits with 2.

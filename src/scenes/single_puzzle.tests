@@ -1,5 +1,5 @@
 // One puzzle, played through the whole program.
-import server/scenarios { becomes_true, run_command, start_command }
+import server/scenarios { CommandResult, becomes_true, run_command, start_command }
 import ../lexicon { Lexicon }
 import ../main { no_redo, on_rung, typed, with_tool }
 import ../puzzle
@@ -23,7 +23,7 @@ test "par's ladder wins the puzzle that's shown, and ends the game" with scenari
   })
 }
 
-test "seed 3 is the puzzle in README.md, and plays as it says" with scenarios {
+test "seed 3 is lost by the obvious ladder, and won by way of EAR" with scenarios {
   with_tool(() => {
     result = run_command("--seed 3", input: "beat\nbear\ngear\n/undo\near\ngear\n")
     expect result.stdout.starts_with("""
@@ -48,6 +48,17 @@ test "seed 3 is the puzzle in README.md, and plays as it says" with scenarios {
       Your ladder: BET 8 > BEAT 16 > BEAR 12 > EAR 16 > GEAR 15
       That's par, in 4 rungs.\n\n
       """)
+  })
+}
+
+const readme: [u8] = embed "../../README.md"
+
+test "the game in README.md runs as it's shown" with scenarios {
+  shown = readme.utf8_lossy().split_text("```\n")[1].lines().map(line => "{line}\n")
+  input = shown.filter_map(line => "{try line.strip_prefix("> ")}").join("")
+  printed = shown.filter(line => not line.starts_with("> ")).join("")
+  with_tool(() => {
+    expect run_command("--seed 3", input: input) == CommandResult { stdout: "{printed}\n" }
   })
 }
 
