@@ -90,7 +90,6 @@ pub fn Apprenticeship.resume(edit self, saved: Progress) {
 
   // No rung, hint or finished lesson is gained or lost.
   claim if succeeds { @progress() == saved and (@is_complete() or @is_playing()) }
-
   claim @plan == old @plan
 
   // The lessons that were really finished are all taken back.

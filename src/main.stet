@@ -111,6 +111,7 @@ fn answer_lines(edit mode: Mode, edit input: io.Reader) {
 
 // Plays the puzzles in turn, until they're all finished or the player leaves.
 fn play(take mode: Mode) {
+  claim never uses io.Reader.read_line except [answer_lines]
   claim never uses Session.answer except [answer_lines]
   claim never uses Apprenticeship.answer except [answer_lines]
 

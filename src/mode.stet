@@ -9,6 +9,8 @@ pub type Mode = single(Session, seed: Int, wanted_par: Par) | lessons(Apprentice
 
 // Returns true if a puzzle is open, and the player hasn't left it.
 pub fn Mode.is_playing(self) -> Bool {
+  claim if self is :single(open, _, _) { result == (open.stage is :playing) }
+
   match self {
     :single(open, _, _) => open.stage is :playing
     :lessons(course, _) => course.is_playing()

@@ -30,6 +30,10 @@ pub type BadOptions = no_lessons | out_of_range | differ_from(Plan)
 
 // Returns the play with its puzzle dealt, unless it's a save whose lessons are all finished.
 pub fn Options.mode(self, take lexicon: Lexicon) -> Mode {
+  claim if succeeds {
+    result.is_playing() or (result is :lessons(course, _) and course.is_complete())
+  }
+
   if @lessons is none and @save is none { return @deal_single(lexicon) }
 
   file = @open_save(lexicon)

@@ -62,7 +62,7 @@ fn Session.run(edit self, command: Command) -> Text {
     :redo => if @game.redo() { story.status(@game) } else { story.nothing_to_redo }
     :ladder => story.ladder_text(@game.rungs)
     :rules => story.effects(@game.puzzle.rules.room)
-    // A session knows no marks, so an apprenticeship answers this itself.
+    // Only a single puzzle gets here. An apprenticeship has the marks, and answers this itself.
     :report => story.no_such_command
     :solve => {
       @stage = :given_up
@@ -106,7 +106,12 @@ fn Session.reply_to(edit self, entry: Str) -> Text {
 }
 
 // Returns the entry that a typed line stands for.
-pub fn normalized(line: [u8]) -> Text { unicode.trim(line.utf8_lossy()).lower_ascii() }
+pub fn normalized(line: [u8]) -> Text {
+  claim never panics
+  claim terminates
+
+  unicode.trim(line.utf8_lossy()).lower_ascii()
+}
 
 // The entry comes from `normalized`.
 pub fn Session.answer(edit self, entry: Str) -> Text {
