@@ -4,13 +4,10 @@
 import ./ladder { Rules }
 import ./lexicon { Link, WordId }
 
-// They're frozen so that the graph can hand them out without copying them.
-pub type Links = Frozen<List<Link>>
-
-pub type Graph { pub readonly rules: read Rules, known: List<Links?> }
+pub type Graph { pub readonly rules: read Rules, known: List<List<Link>?> }
   claim @known.size == @rules.lexicon.words.size
   claim every word in 0..@known.size {
-    if @known[word] is some(links) { @rules.lexicon.are_links(word, links.value) }
+    if @known[word] is some(links) { @rules.lexicon.are_links(word, links) }
   }
 
 pub fn Graph.new(rules: Rules) -> Graph {
@@ -19,10 +16,10 @@ pub fn Graph.new(rules: Rules) -> Graph {
   Graph { rules, known: List.filled(rules.lexicon.words.size, none) }
 }
 
-pub fn Graph.links(edit self, word: WordId) -> Links {
+// Lends the word's links to `use`, since a borrow of them couldn't outlive this call.
+pub fn Graph.with_links(edit self, word: WordId, use: fn([Link])) {
   proved require word < @rules.lexicon.words.size
-  claim @rules.lexicon.are_links(word, result.value)
 
-  if @known[word] is none { @known[word] = Frozen.of(@rules.lexicon.links(word)) }
-  @known[word] else panic("they've just been worked out")
+  if @known[word] is none { @known[word] = @rules.lexicon.links(word) }
+  use(@known[word] else panic("they've just been worked out"))
 }

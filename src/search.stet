@@ -2,7 +2,6 @@
 // climbs each one before a player hears of it.
 part proofs/search
 
-import arrays
 import ./ducks { Flock, Room }
 import ./graph { Graph }
 import ./ladder { Rules, Rung }
@@ -140,33 +139,33 @@ fn visit(edit graph: Graph, word: WordId, flocks: Flocks, edit seen: Layer, edit
 
   claim gains_alike(old seen, seen, old layer, layer)
 
+  rules = graph.rules
   before = members(flocks)
-  after = arrays.map(Slip.all, slip => flocks_after(graph.rules.room, slip, before))
-  links = graph.links(word).value
-  prove every slip: Slip {
-    after[Int(slip)] == flocks_after(graph.rules.room, slip, before)
-  }
+  var after: [Flocks; 7] = [0; 7]  // one for each slip, in an array so that it takes no allocation
+  for slip in Slip.all { after[Int(slip)] = flocks_after(rules.room, slip, before) }
+  prove every slip: Slip { after[Int(slip)] == flocks_after(rules.room, slip, before) }
 
-  prove every link in links {
-    every next: Flock {
-      has_flock(after[Int(link.slip)], next)
-        == is_move_from(graph.rules, word, flocks, link.to, next)
-    }
-  }
-
-  for at, link in links {
-    invariant every to: WordId, next: Flock {
-      holds(seen, to, next)
-        == (holds(old seen, to, next)
-          or (is_move_from(graph.rules, word, flocks, to, next)
-            and any i in 0..at { links[i].to == to }))
+  graph.with_links(word, links => {
+    prove every link in links {
+      every next: Flock {
+        has_flock(after[Int(link.slip)], next) == is_move_from(rules, word, flocks, link.to, next)
+      }
     }
 
-    invariant gains_alike(old seen, seen, old layer, layer)
-    invariant is_tidy(graph.rules, layer)
+    for at, link in links {
+      invariant every to: WordId, next: Flock {
+        holds(seen, to, next)
+          == (holds(old seen, to, next)
+            or (is_move_from(rules, word, flocks, to, next)
+              and any i in 0..at { links[i].to == to }))
+      }
 
-    admit(link.to, after[Int(link.slip)], edit seen, edit layer)
-  }
+      invariant gains_alike(old seen, seen, old layer, layer)
+      invariant is_tidy(rules, layer)
+
+      admit(link.to, after[Int(link.slip)], edit seen, edit layer)
+    }
+  })
 }
 
 // Adds to the layer those of the word's flocks that haven't been seen, and marks them as seen.
